@@ -4,6 +4,7 @@ import ./parade { Group }
 fn sample(tempo: Int) -> Parade {
   Parade {
     tempo,
+    route: [],
     groups: [
       Group { act: :cake, start: 9 },
       Group { act: :ducks, start: 8 },

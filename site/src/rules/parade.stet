@@ -24,8 +24,11 @@ pub data Group { act: Act, start: Int }
 // How many beats go by from one of a parade's steps to the next.
 pub type Tempo = Int where 1 <= it <= 4
 
+// A square of the town, counted from its top left corner.
+pub data Cell { x: Int, y: Int }
+
 // The groups are listed from the front, and each starts clear of the one ahead of it.
-pub data Parade { tempo: Tempo, groups: List<Group> }
+pub data Parade { tempo: Tempo, route: List<Cell>, groups: List<Group> }
   where every i in 1..groups.size {
     groups[i].start <= groups[i - 1].start - groups[i - 1].act.length
   }
