@@ -17,7 +17,13 @@ pub spec fn head_at(parade: Parade, number: Int, pauses: [Pause], group: Int, be
   if beat % parade.tempo == 0 and has_room and not is_paused { before + 1 } else { before }
 }
 
-spec fn is_track(track: [Int], parade: Parade, number: Int, pauses: [Pause], group: Int) -> Bool {
+pub spec fn is_track(
+  track: [Int],
+  parade: Parade,
+  number: Int,
+  pauses: [Pause],
+  group: Int,
+) -> Bool {
   every beat, head in track { head == head_at(parade, number, pauses, group, beat) }
 }
 

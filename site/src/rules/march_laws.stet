@@ -85,3 +85,51 @@ pub proof fn delays_only_when_out_of_room(
     }
   }
 }
+
+// A group is behind every group that's listed before it, and not only the nearest.
+pub proof fn stays_behind(
+  parade: Parade,
+  number: Int,
+  pauses: [Pause],
+  ahead: Int,
+  group: Int,
+  beat: Int,
+) {
+  require 0 <= ahead < group < parade.groups.size
+  claim head_at(parade, number, pauses, group, beat)
+    <= head_at(parade, number, pauses, ahead, beat) - parade.groups[ahead].act.length
+  decreases group
+
+  keeps_order(parade, number, pauses, group, beat)
+  if ahead < group - 1 { stays_behind(parade, number, pauses, ahead, group - 1, beat) }
+}
+
+// With no pauses, every group takes every step.
+proof fn marches_freely(parade: Parade, number: Int, pauses: [Pause], group: Int, beat: Int) {
+  require pauses.is_empty() and 0 <= group < parade.groups.size and beat >= 0
+  claim head_at(parade, number, pauses, group, beat)
+    == parade.groups[group].start + beat / parade.tempo
+  decreases group + beat
+
+  if beat > 0 {
+    marches_freely(parade, number, pauses, group, beat - 1)
+    if group > 0 { marches_freely(parade, number, pauses, group - 1, beat) }
+  }
+}
+
+// Nobody is stuck for good: a group misses no more steps than there are pauses.
+pub proof fn keeps_going(parade: Parade, number: Int, pauses: [Pause], group: Int, beat: Int) {
+  require 0 <= group < parade.groups.size and beat >= 0
+  claim head_at(parade, number, pauses, group, beat)
+    >= parade.groups[group].start + beat / parade.tempo - pauses.size
+  decreases pauses.size
+
+  if pauses.is_empty() {
+    marches_freely(parade, number, pauses, group, beat)
+  } else {
+    earlier = pauses[..pauses.size - 1]
+    keeps_going(parade, number, earlier, group, beat)
+    costs_one_step_at_most(parade, number, earlier, pauses[pauses.size - 1], group, beat)
+    prove earlier + [pauses[pauses.size - 1]] == pauses
+  }
+}

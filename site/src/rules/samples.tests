@@ -1,0 +1,42 @@
+// Small towns for the rules' tests.
+import ./parade { Act, Group, Parade, Pause }
+import ./streets { route_through }
+import ./town { Town }
+
+pub fn parade(tempo: Int, corners: [(Int, Int)], groups: [(Act, Int)]) -> Parade {
+  Parade {
+    tempo,
+    route: route_through(corners),
+    groups: groups.map(((act, start)) => Group { act, start }),
+  }
+}
+
+pub fn pause(parade: Int, group: Int, beat: Int) -> Pause { Pause { parade, group, beat } }
+
+// The routes cross at position 6 of each. Left alone, the ducks are there on beats 2 and 3, the
+// cake on beat 6, and the slower whale on beats 2 and 3.
+pub fn crossroads() -> Town {
+  Town([
+    parade(1, [(0, 6), (9, 6)], [(:ducks, 4), (:cake, 0)]),
+    parade(2, [(6, 0), (6, 9)], [(:whale, 5)]),
+  ])
+}
+
+type Small = Int where 0 <= it <= 3
+
+pub data Lineup { tempo: Small, front: (Act, Small), middle: (Act, Small), back: (Act, Small) }
+
+fn Lineup.along(self, corners: [(Int, Int)]) -> Parade {
+  var groups = List<(Act, Int)>(), head = 1
+  for (act, gap) in [@front, @middle, @back] {
+    groups.push((act, head - gap))
+    head -= gap + act.length
+  }
+
+  parade(@tempo + 1, corners, groups)
+}
+
+// Builds a town from generated parts. Its routes cross twice, and the second also crosses itself.
+pub fn town_of(first: Lineup, second: Lineup) -> Town {
+  Town([first.along([(0, 2), (8, 2)]), second.along([(3, 0), (3, 4), (5, 4), (5, 1), (2, 1)])])
+}

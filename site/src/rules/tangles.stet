@@ -1,0 +1,120 @@
+// Finds the beats on which two groups share a crossing.
+import ./march { is_track }
+import ./march_laws { stays_behind }
+import ./parade { Pause }
+import ./streets { Crossing, Spot, is_on_route }
+import ./town { Town, stands_on }
+
+// Two groups on one crossing, given by their places in its first and second spots' parades.
+pub data Tangle { crossing: Int, beat: Int, first: Int, second: Int }
+
+pub spec fn is_tangle(town: Town, pauses: [Pause], tangle: Tangle) -> Bool {
+  crossing = town.crossings.get(tangle.crossing) else return false
+  tangle.beat >= 0
+    and stands_on(town, pauses, crossing.first, tangle.first, tangle.beat)
+    and stands_on(town, pauses, crossing.second, tangle.second, tangle.beat)
+}
+
+pub spec fn are_tracks(
+  tracks: [List<List<Int>>],
+  town: Town,
+  pauses: [Pause],
+  last_beat: Int,
+) -> Bool {
+  tracks.size <= town.parades.size and every number, of_parade in tracks {
+    of_parade.size == town.parades[number].groups.size and every group, track in of_parade {
+      track.size == last_beat + 1 and is_track(track, town.parades[number], number, pauses, group)
+    }
+  }
+}
+
+// The tangles are in order of their beats.
+pub fn find_tangles(
+  town: Town,
+  pauses: [Pause],
+  tracks: [List<List<Int>>],
+  last_beat: Size,
+) -> List<Tangle> {
+  proved require tracks.size == town.parades.size and are_tracks(tracks, town, pauses, last_beat)
+  claim every tangle: Tangle {
+    result.has(tangle) == (is_tangle(town, pauses, tangle) and tangle.beat <= last_beat)
+  }
+
+  var tangles = List<Tangle>()
+  for beat in 0..last_beat + 1 {
+    invariant every tangle: Tangle {
+      tangles.has(tangle) == (is_tangle(town, pauses, tangle) and tangle.beat < beat)
+    }
+
+    for index, crossing in town.crossings {
+      invariant every tangle: Tangle {
+        tangles.has(tangle)
+          == (is_tangle(town, pauses, tangle) and (tangle.beat, tangle.crossing) < (beat, index))
+      }
+
+      first = group_on(town, pauses, tracks, last_beat, crossing.first, beat) else continue
+      second = group_on(town, pauses, tracks, last_beat, crossing.second, beat) else continue
+      tangles.push(Tangle { crossing: index, beat, first, second })
+    }
+  }
+
+  tangles
+}
+
+// Finds the one group that's on a spot, if any is.
+fn group_on(
+  town: Town,
+  pauses: [Pause],
+  tracks: [List<List<Int>>],
+  last_beat: Size,
+  spot: Spot,
+  beat: Int,
+) -> Int? {
+  proved require tracks.size == town.parades.size and are_tracks(tracks, town, pauses, last_beat)
+  proved require is_on_route(town.parades, spot) and 0 <= beat <= last_beat
+  claim every group: Int {
+    stands_on(town, pauses, spot, group, beat) == (result == some(group))
+  }
+
+  parade = town.parades[spot.parade]
+  for group, track in tracks[spot.parade] {
+    invariant every ahead in 0..group { not stands_on(town, pauses, spot, ahead, beat) }
+
+    if track[beat] - parade.groups[group].act.length < spot.position <= track[beat] {
+      prove every behind in group + 1..parade.groups.size {
+        not stands_on(town, pauses, spot, behind, beat)
+      } by {
+        stays_behind(parade, spot.parade, pauses, group, behind, beat)
+      }
+
+      return group
+    }
+  }
+
+  none
+}
+
+// No collision is left out: two groups on the same square of the town are always a tangle.
+pub proof fn every_collision_is_a_tangle(
+  town: Town,
+  pauses: [Pause],
+  a: Spot,
+  first: Int,
+  b: Spot,
+  second: Int,
+  beat: Size,
+) {
+  require is_on_route(town.parades, a) and stands_on(town, pauses, a, first, beat)
+  require is_on_route(town.parades, b) and stands_on(town, pauses, b, second, beat)
+  require town.parades[a.parade].route[a.position] == town.parades[b.parade].route[b.position]
+  require (a.parade, a.position, first) < (b.parade, b.position, second)
+  claim any crossing in 0..town.crossings.size {
+    is_tangle(town, pauses, Tangle { crossing, beat, first, second })
+  }
+
+  if a == b {
+    stays_behind(town.parades[a.parade], a.parade, pauses, first, second, beat)
+  } else {
+    prove town.crossings.has(Crossing { first: a, second: b })
+  }
+}

@@ -1,0 +1,93 @@
+// A puzzle's parades and their crossings, and how long they can take to get through.
+import ./march { head_at }
+import ./march_laws { keeps_going }
+import ./parade { Parade, Pause }
+import ./streets { Crossing, Spot, find_crossings, is_crossing }
+
+pub type Town { pub readonly parades: List<Parade>, pub readonly crossings: List<Crossing> }
+  claim every crossing: Crossing {
+    @crossings.has(crossing) == is_crossing(@parades, crossing.first, crossing.second)
+  }
+
+pub fn Town.new(take parades: List<Parade>) -> Town {
+  crossings = find_crossings(parades)
+  Town { parades, crossings }
+}
+
+// Whether any part of a group is on a spot of its parade's route.
+pub spec fn stands_on(town: Town, pauses: [Pause], spot: Spot, group: Int, beat: Int) -> Bool {
+  parade = town.parades.get(spot.parade) else return false
+  marcher = parade.groups.get(group) else return false
+  head = head_at(parade, spot.parade, pauses, group, beat)
+  head - marcher.act.length < spot.position <= head
+}
+
+// Gives a beat by which everyone has left the last crossing, wherever the pauses go.
+pub fn Town.last_beat(self, most_pauses: Size) -> Size {
+  claim every crossing in @crossings {
+    is_clear_by(self, crossing.first, most_pauses, result)
+      and is_clear_by(self, crossing.second, most_pauses, result)
+  }
+
+  var last: Size = 0
+  for at, crossing in @crossings {
+    invariant every done in @crossings[..at] {
+      is_clear_by(self, done.first, most_pauses, last)
+        and is_clear_by(self, done.second, most_pauses, last)
+    }
+
+    last = max(
+      last,
+      max(
+        @clearing_beat(crossing.first, most_pauses),
+        @clearing_beat(crossing.second, most_pauses),
+      ),
+    )
+  }
+
+  last
+}
+
+fn Town.clearing_beat(self, spot: Spot, most_pauses: Size) -> Size {
+  claim is_clear_by(self, spot, most_pauses, result)
+
+  parade = @parades[spot.parade]
+  var last: Size = 0
+  for at, group in parade.groups {
+    invariant every done in parade.groups[..at] {
+      done.start + last / parade.tempo - most_pauses >= spot.position + done.act.length
+    }
+
+    steps = spot.position + group.act.length - group.start + most_pauses
+    last = max(last, steps * parade.tempo)
+  }
+
+  last
+}
+
+// Whether there's time for every group to take its tail past a spot, with steps to spare for
+// pauses.
+pub spec fn is_clear_by(town: Town, spot: Spot, most_pauses: Int, beat: Int) -> Bool {
+  parade = town.parades.get(spot.parade) else return true
+  every group in parade.groups {
+    group.start + beat / parade.tempo - most_pauses >= spot.position + group.act.length
+  }
+}
+
+pub proof fn stays_clear(
+  town: Town,
+  pauses: [Pause],
+  spot: Spot,
+  most_pauses: Int,
+  last_beat: Int,
+  group: Int,
+  beat: Int,
+) {
+  require is_clear_by(town, spot, most_pauses, last_beat)
+  require pauses.size <= most_pauses and 0 <= last_beat <= beat
+  claim not stands_on(town, pauses, spot, group, beat)
+
+  if 0 <= spot.parade < town.parades.size and 0 <= group < town.parades[spot.parade].groups.size {
+    keeps_going(town.parades[spot.parade], spot.parade, pauses, group, beat)
+  }
+}
