@@ -1,0 +1,47 @@
+// The pauses that a player has given, which never come to more than the puzzle allows.
+import ./parade { Pause }
+
+pub type Plan { pub readonly allowance: Size, pub readonly pauses: List<Pause> }
+  claim @pauses.size <= @allowance
+  // No pause is wasted by being given twice.
+  claim every later in 0..@pauses.size {
+    every earlier in 0..later { @pauses[earlier] != @pauses[later] }
+  }
+
+pub fn Plan.new(allowance: Size) -> Plan { Plan { allowance, pauses: [] } }
+
+pub fn Plan.spare(self) -> Size { @allowance - @pauses.size }
+
+pub fn Plan.add(edit self, pause: Pause) -> ignorable Bool {
+  claim result == (old @spare() > 0 and not old @pauses.has(pause))
+  claim @allowance == old @allowance
+  claim @pauses == if result { old @pauses + [pause] } else { old @pauses }
+
+  if @spare() == 0 or @pauses.has(pause) { return false }
+  @pauses.push(pause)
+  true
+}
+
+pub fn Plan.remove(edit self, index: Int) {
+  require 0 <= index < @pauses.size
+  claim @allowance == old @allowance
+  claim @pauses == (old @pauses)[..index] + (old @pauses)[index + 1..]
+
+  _ = @pauses.remove(index)
+}
+
+// Moves a pause to another beat, unless its group already pauses then.
+pub fn Plan.move(edit self, index: Int, beat: Int) -> ignorable Bool {
+  require 0 <= index < @pauses.size
+  spec wanted = Pause { ..(old @pauses)[index], beat }
+  claim result == not (old @pauses).has(wanted)
+  claim @allowance == old @allowance and @pauses.size == old @pauses.size
+  claim every at, pause in @pauses {
+    pause == if result and at == index { wanted } else { (old @pauses)[at] }
+  }
+
+  moved = Pause { ..@pauses[index], beat }
+  if @pauses.has(moved) { return false }
+  @pauses[index] = moved
+  true
+}
