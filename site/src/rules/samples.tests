@@ -1,15 +1,7 @@
 // Small towns for the rules' tests.
-import ./parade { Act, Group, Parade, Pause }
-import ./streets { route_through }
+import ./level { book }
+import ./parade { Act, Parade, Pause }
 import ./town { Town }
-
-pub fn parade(tempo: Int, corners: [(Int, Int)], groups: [(Act, Int)]) -> Parade {
-  Parade {
-    tempo,
-    route: route_through(corners),
-    groups: groups.map(((act, start)) => Group { act, start }),
-  }
-}
 
 pub fn pause(parade: Int, group: Int, beat: Int) -> Pause { Pause { parade, group, beat } }
 
@@ -17,8 +9,8 @@ pub fn pause(parade: Int, group: Int, beat: Int) -> Pause { Pause { parade, grou
 // cake on beat 6, and the slower whale on beats 2 and 3.
 pub fn crossroads() -> Town {
   Town([
-    parade(1, [(0, 6), (9, 6)], [(:ducks, 4), (:cake, 0)]),
-    parade(2, [(6, 0), (6, 9)], [(:whale, 5)]),
+    book(1, [(0, 6), (9, 6)], [(:ducks, 4), (:cake, 0)]),
+    book(2, [(6, 0), (6, 9)], [(:whale, 5)]),
   ])
 }
 
@@ -33,7 +25,7 @@ fn Lineup.along(self, corners: [(Int, Int)]) -> Parade {
     head -= gap + act.length
   }
 
-  parade(@tempo + 1, corners, groups)
+  book(@tempo + 1, corners, groups)
 }
 
 // Builds a town from generated parts. Its routes cross twice, and the second also crosses itself.

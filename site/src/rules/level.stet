@@ -1,0 +1,33 @@
+// A puzzle, and how an answer to it is rated.
+import ./parade { Act, Group, Parade, Tempo }
+import ./streets { route_through }
+import ./town { Town }
+
+// Every town is this many squares across and down.
+pub const town_width = 21
+pub const town_height = 11
+
+// A player may use this many more pauses than a puzzle needs, and loses a star for each.
+const slack = 2
+
+pub type Par = Int where 1 <= it <= 9
+pub type Stars = Int where 0 <= it <= 3
+
+// `par` is the fewest pauses that clear every tangle.
+pub data Level { name: Text, tip: Text, par: Par, town: Town }
+
+pub fn Level.allowance(self) -> Size { @par + slack }
+
+pub fn Level.stars(self, pauses: Size, tangled_beats: Size) -> Stars {
+  claim (result > 0) == (tangled_beats == 0 and pauses <= @allowance())
+  claim (result == 3) == (tangled_beats == 0 and pauses <= @par)
+
+  if tangled_beats > 0 { return 0 }
+  (3 - (pauses - @par)).clamp(0, 3)
+}
+
+// Books a parade along a route. Its lineup gives each act and where its head starts.
+pub fn book(tempo: Tempo, corners: [(Int, Int)], lineup: [(Act, Int)]) -> Parade {
+  groups = lineup.map(((act, start)) => Group { act, start })
+  Parade { tempo, route: route_through(corners), groups }
+}
