@@ -1,0 +1,23 @@
+// Ways for the page's tests to read it.
+import test_tabs { BrowserTab, css, wait }
+
+// Goes to a beat, and waits for the picture to catch up.
+pub fn scrub(tab: BrowserTab, beat: Int) {
+  tab.type("Beat", "{beat}")
+  wait(1s)
+}
+
+// The squares that an act's figures are drawn on, from its head to its tail.
+pub fn squares_of(tab: BrowserTab, act: Str, length: Int) -> List<(Int, Int)> {
+  List.filled_by(length, place => {
+    transform = tab.attribute(css("[data-act={act}] use:nth-of-type({place + 1})"), "transform")
+      else panic("not drawn")
+    numbers =
+      transform.replace("translate(", "").replace(".0", "").replace(")", "").split(' ').list()
+    (square_at(numbers[0]), square_at(numbers[1]))
+  })
+}
+
+fn square_at(coordinate: Str) -> Int {
+  ((coordinate.to_int() else panic("{coordinate} is between squares")) - 20) / 40
+}

@@ -1,0 +1,10 @@
+// The puzzle that's open, and the player's pauses.
+import ../rules/levels { levels }
+import ../rules/plan { Plan }
+import ../rules/show { Show }
+
+pub var level_index = 0
+pub var plan = Plan(levels[0].allowance())
+
+pub live level = levels[@level_index]
+pub live show = Show(@level.town, @plan.pauses, @plan.allowance)

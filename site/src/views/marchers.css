@@ -1,0 +1,7 @@
+.carpet {
+  fill: none;
+  stroke: color-mix(in oklab, var(--team) 62%, white);
+  stroke-width: 35;
+  stroke-linecap: round;
+  stroke-linejoin: round;
+}

@@ -1,0 +1,46 @@
+.town {
+  position: absolute;
+  inset: 0;
+  background: var(--grass);
+}
+
+svg {
+  position: absolute;
+  inset: 0;
+  width: 100%;
+  height: 100%;
+  max-width: none;
+}
+
+.traffic { will-change: transform; }
+
+path {
+  fill: none;
+  stroke-linejoin: round;
+}
+
+.curb {
+  stroke: var(--curb);
+  stroke-width: 41;
+}
+
+.street {
+  stroke: color-mix(in oklab, var(--team) 13%, var(--paving));
+  stroke-width: 35;
+}
+
+.route {
+  stroke: var(--team);
+  stroke-width: 4;
+  stroke-linecap: round;
+  stroke-dasharray: 0 40;
+  opacity: 0.55;
+}
+
+.plaza { fill: var(--paving); }
+
+.zebra {
+  stroke: var(--zebra);
+  stroke-width: 9;
+  stroke-dasharray: 3.6 3;
+}

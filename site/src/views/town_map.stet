@@ -1,0 +1,44 @@
+// The town from above, with the parades where they stand on the current beat.
+import ../art/cast { team_of }
+import ../art/geometry { center_of, outskirts, path_along, square }
+import ../rules/level { town_height, town_width }
+import ../rules/parade { Parade }
+import ../rules/streets { cell_at }
+import ../state/clock
+import ../state/game
+import ./marchers { Marchers }
+
+const frame = "0 0 {town_width * square} {town_height * square}"
+
+// The ground has a drawing of its own, so that it isn't painted again on each frame.
+pub view TownMap() {
+  <div class="town">
+    <svg viewBox={frame} aria-hidden="true"><Streets/></svg>
+    <svg class="traffic" viewBox={frame} role="img" aria-label="The town on beat {clock.beat}">
+      <Marchers/>
+    </svg>
+  </div>
+}
+
+fn street_of(parade: Parade) -> Text {
+  path_along(parade.route, F64(-outskirts), F64(parade.route.size + outskirts))
+}
+
+view Streets() {
+  town = game.level.town
+
+  for number, parade in town.parades key number { <path class="curb" d={street_of(parade)}/> }
+  for number, parade in town.parades key number {
+    <g class="team-{team_of(number).name}">
+      <path class="street" d={street_of(parade)}/>
+      <path class="route" d={street_of(parade)}/>
+    </g>
+  }
+  for index, crossing in town.crossings key index {
+    center = center_of(cell_at(town.parades, crossing.first))
+    <g transform="translate({center.x} {center.y})">
+      <rect class="plaza" x="-17" y="-17" width="34" height="34"/>
+      <path class="zebra" d="M-23-15v32M23-15v32M-15-23h32M-15 23h32"/>
+    </g>
+  }
+}
