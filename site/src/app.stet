@@ -1,4 +1,5 @@
 import ./art/figures { FigureDrawings }
+import ./art/scenery { SceneryDrawings }
 import ./state/clock
 import ./state/game
 import ./views/town_map { TownMap }
@@ -6,6 +7,7 @@ import ./views/town_map { TownMap }
 view Page() {
   <div class="page">
     <FigureDrawings/>
+    <SceneryDrawings/>
     <header class="masthead"><h1>"Parades " <i>"at the"</i> " Crossroads"</h1></header>
     <main>
       <section class="stage" aria-label="Town"><TownMap/></section>

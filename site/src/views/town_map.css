@@ -44,3 +44,8 @@ path {
   stroke-width: 9;
   stroke-dasharray: 3.6 3;
 }
+
+.tint-0 { color: light-dark(#e2ab94, #7a5468); }
+.tint-1 { color: light-dark(#c9b2c9, #5f4f80); }
+.tint-2 { color: light-dark(#a9bcc6, #435a7c); }
+.tint-3 { color: light-dark(#dcc08e, #7a6460); }

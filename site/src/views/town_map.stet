@@ -1,6 +1,7 @@
 // The town from above, with the parades where they stand on the current beat.
 import ../art/cast { team_of }
 import ../art/geometry { center_of, outskirts, path_along, square }
+import ../art/plots { lay_out_plots }
 import ../rules/level { town_height, town_width }
 import ../rules/parade { Parade }
 import ../rules/streets { cell_at }
@@ -13,7 +14,7 @@ const frame = "0 0 {town_width * square} {town_height * square}"
 // The ground has a drawing of its own, so that it isn't painted again on each frame.
 pub view TownMap() {
   <div class="town">
-    <svg viewBox={frame} aria-hidden="true"><Streets/></svg>
+    <svg viewBox={frame} aria-hidden="true"><Streets/><Scenery/></svg>
     <svg class="traffic" viewBox={frame} role="img" aria-label="The town on beat {clock.beat}">
       <Marchers/>
     </svg>
@@ -40,5 +41,12 @@ view Streets() {
       <rect class="plaza" x="-17" y="-17" width="34" height="34"/>
       <path class="zebra" d="M-23-15v32M23-15v32M-15-23h32M-15 23h32"/>
     </g>
+  }
+}
+
+view Scenery() {
+  for index, plot in lay_out_plots(game.level.town) key index {
+    center = center_of(plot.cell)
+    <use class="tint-{plot.tint}" href="#art-{plot.sight.name}" x={center.x} y={center.y}/>
   }
 }
