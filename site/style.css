@@ -10,6 +10,8 @@
   --paper: light-dark(#f8f0df, #191628);
   --panel: light-dark(#fffcf4, #242038);
   --edge: light-dark(#e4d8bf, #3b3557);
+  --tangle: #dc2842;
+  --clear: light-dark(#3d3560, #8f86c4);
   --outline: #2b2440;
   --grass: light-dark(#d3e3b2, #2c4048);
   --curb: light-dark(#bccb9a, #22323b);
@@ -66,4 +68,11 @@ body { background: var(--paper); }
   position: relative;
   overflow: hidden;
   border-radius: 16px;
+}
+
+.deck {
+  padding: 10px 14px 12px;
+  border: 1px solid var(--edge);
+  border-radius: 16px;
+  background: var(--panel);
 }

@@ -1,7 +1,6 @@
 import ./art/figures { FigureDrawings }
 import ./art/scenery { SceneryDrawings }
-import ./state/clock
-import ./state/game
+import ./views/timeline { Timeline }
 import ./views/town_map { TownMap }
 
 view Page() {
@@ -11,14 +10,7 @@ view Page() {
     <header class="masthead"><h1>"Parades " <i>"at the"</i> " Crossroads"</h1></header>
     <main>
       <section class="stage" aria-label="Town"><TownMap/></section>
-      <input
-        type="range"
-        aria-label="Beat"
-        min="0"
-        max={game.show.last_beat}
-        value={clock.beat}
-        on.input={clock.seek(value)}
-      />
+      <section class="deck" aria-label="Timeline"><Timeline/></section>
     </main>
   </div>
 }

@@ -1,5 +1,5 @@
-import test_tabs { open_tab }
-import ./helpers { scrub, squares_of }
+import test_tabs { css, open_tab }
+import ./helpers { beat_of, labels_of, scrub, squares_of }
 
 with test_tabs
 
@@ -10,4 +10,39 @@ test "scrubbing moves each parade at its own tempo" {
   scrub(tab, 5)
   expect squares_of(tab, "brass", 2) == [(11, 7), (10, 7)]
   expect squares_of(tab, "cake", 1) == [(13, 5)]
+}
+
+test "the timeline says when each group is on the crossing, and marks the tangle" {
+  tab = open_tab("/")
+  expect labels_of(tab, ".upper > .tooth")
+    == ["Drum major, from beat 3 to 3", "Brass band, from beat 7 to 8", "Ducks, from beat 12 to 13"]
+  expect labels_of(tab, ".comb:not(.upper) > .tooth")
+    == ["Whale, from beat 4 to 5", "Cake, from beat 8 to 9"]
+  expect labels_of(tab, ".tangle") == ["Beat 8: Brass band and Cake tangle"]
+}
+
+test "the map shows a collision on the tangled beat, and on no other" {
+  tab = open_tab("/")
+  for beat in 6..=10 {
+    scrub(tab, beat)
+    expect tab.count(css(".collision[data-crossing=A]")) == if beat == 8 { 1 } else { 0 }
+  }
+}
+
+test "the marks and the playhead line up with the beats under the pointer" {
+  tab = open_tab("/")
+  track = tab.bounding_box(css(".track"))
+  mark = tab.bounding_box(css(".tangle"))
+  cake = tab.bounding_box(css(".tooth[aria-label^=Cake]"))
+  expect (cake.x - mark.x).abs() < 1.0 and (cake.width - 2.0 * mark.width).abs() < 1.0
+
+  tab.point_at(css(".track"), 3.0, 10.0)
+  tab.pointer_down()
+  tab.point_at(css(".track"), mark.x - track.x + mark.width - 2.0, 10.0)
+  expect beat_of(tab) == 8
+  expect (tab.bounding_box(css(".playhead")).x - mark.x).abs() < 1.0
+
+  tab.pointer_up()
+  tab.point_at(css(".track"), 3.0, 10.0)
+  expect beat_of(tab) == 8
 }

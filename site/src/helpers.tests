@@ -21,3 +21,12 @@ pub fn squares_of(tab: BrowserTab, act: Str, length: Int) -> List<(Int, Int)> {
 fn square_at(coordinate: Str) -> Int {
   ((coordinate.to_int() else panic("{coordinate} is between squares")) - 20) / 40
 }
+
+// The aria-labels of all the elements that match a selector, which have to be siblings.
+pub fn labels_of(tab: BrowserTab, selector: Str) -> List<Text> {
+  List.filled_by(tab.count(css(selector)), index => {
+    tab.attribute(css(":nth-child({index + 1} of {selector})"), "aria-label") else panic("no label")
+  })
+}
+
+pub fn beat_of(tab: BrowserTab) -> Int { tab.value("Beat").to_int() else panic("not a beat") }

@@ -10,6 +10,8 @@ pub table Team | title: Str {
 
 pub fn team_of(parade: Int) -> Team { Team.all[parade] }
 
+pub fn crossing_letter(crossing: Int) -> Text { "{Char(u8('A') + u8(crossing))}" }
+
 // These are the drawings in figures.stet.
 pub type Figure =
   | major

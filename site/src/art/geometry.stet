@@ -49,6 +49,21 @@ pub fn path_along(route: [Cell], from: F64, to: F64) -> Text {
   "M" + points.map(it => "{it.x.to_fixed(1)} {it.y.to_fixed(1)}").join("L")
 }
 
+// An SVG path with an arrowhead on each square, which shows the way and makes gaps easy to count.
+pub fn arrows_along(route: [Cell]) -> Text {
+  var path = ""
+  for position in -outskirts..route.size + outskirts {
+    (here, next) = (cell_along(route, position), cell_along(route, position + 1))
+    (dx, dy) = (4 * (next.x - here.x), 4 * (next.y - here.y))
+    tip = point_along(route, F64(position) + 0.05)
+    path.add(
+      "M{tip.x.to_fixed(0)} {tip.y.to_fixed(0)}m{dy - dx} {-dx - dy}l{dx - dy} {dx + dy}l{-dx - dy} {dx - dy}"
+    )
+  }
+
+  path
+}
+
 // A figure that's going up or down the map faces the way that it last went across, or else will.
 pub fn faces_left(route: [Cell], position: F64) -> Bool {
   here = whole_part(position).clamp(0, route.size - 2)

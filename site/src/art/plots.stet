@@ -2,6 +2,7 @@
 import random
 import ../rules/level { town_height, town_width }
 import ../rules/parade { Cell }
+import ../rules/streets { Crossing, cell_at }
 import ../rules/town { Town }
 import ./geometry { cell_along, outskirts }
 
@@ -12,7 +13,13 @@ pub data Plot { cell: Cell, sight: Sight, tint: Int }
 
 const tints = 4
 
-pub fn street_cells(town: Town) -> Set<Cell> {
+// A crossing's sign stands on its lower right corner.
+pub fn sign_cell(town: Town, crossing: Crossing) -> Cell {
+  cell = cell_at(town.parades, crossing.first)
+  Cell { x: cell.x + 1, y: cell.y + 1 }
+}
+
+fn street_cells(town: Town) -> Set<Cell> {
   var cells = Set<Cell>()
   for parade in town.parades {
     for position in -outskirts..=parade.route.size + outskirts {
@@ -26,11 +33,12 @@ pub fn street_cells(town: Town) -> Set<Cell> {
 pub fn lay_out_plots(town: Town) -> List<Plot> {
   streets = street_cells(town)
   var dice = random.new(u64(streets.size))
+  signs = town.crossings.map(it => sign_cell(town, it))
   var plots = List<Plot>()
   for y in -outskirts..town_height + outskirts {
     for x in -outskirts..town_width + outskirts {
       cell = Cell { x, y }
-      if streets.has(cell) { continue }
+      if streets.has(cell) or signs.has(cell) { continue }
       is_by_street = [(1, 0), (-1, 0), (0, 1), (0, -1)].any(((dx, dy)) => streets.has(Cell {
         x: x + dx,
         y: y + dy,

@@ -1,7 +1,7 @@
 // A puzzle's parades and their crossings, and how long they can take to get through.
 import ./march { head_at }
 import ./march_laws { keeps_going }
-import ./parade { Parade, Pause }
+import ./parade { Act, Parade, Pause }
 import ./streets { Crossing, Spot, find_crossings, is_crossing }
 
 pub type Town { pub readonly parades: List<Parade>, pub readonly crossings: List<Crossing> }
@@ -13,6 +13,8 @@ pub fn Town.new(take parades: List<Parade>) -> Town {
   crossings = find_crossings(parades)
   Town { parades, crossings }
 }
+
+pub fn Town.act_of(self, parade: Int, group: Int) -> Act { @parades[parade].groups[group].act }
 
 // Whether any part of a group is on a spot of its parade's route.
 pub spec fn stands_on(town: Town, pauses: [Pause], spot: Spot, group: Int, beat: Int) -> Bool {

@@ -5,8 +5,7 @@ import ../rules/parade { Act, Cell }
 import ../state/clock
 import ../state/game
 
-// Every carpet is drawn before any figure, so that both groups of a tangle can be seen.
-pub view Marchers() {
+pub view Carpets() {
   for number, parade in game.level.town.parades key number {
     for index, group in parade.groups key index {
       <Carpet
@@ -17,6 +16,9 @@ pub view Marchers() {
       />
     }
   }
+}
+
+pub view Marchers() {
   for number, parade in game.level.town.parades key number {
     for index, group in parade.groups key index {
       <Figures

@@ -29,11 +29,10 @@ path {
   stroke-width: 35;
 }
 
-.route {
+.arrows {
   stroke: var(--team);
-  stroke-width: 4;
+  stroke-width: 2;
   stroke-linecap: round;
-  stroke-dasharray: 0 40;
   opacity: 0.55;
 }
 

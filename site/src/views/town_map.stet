@@ -1,13 +1,14 @@
 // The town from above, with the parades where they stand on the current beat.
 import ../art/cast { team_of }
-import ../art/geometry { center_of, outskirts, path_along, square }
+import ../art/geometry { arrows_along, center_of, outskirts, path_along, square }
 import ../art/plots { lay_out_plots }
 import ../rules/level { town_height, town_width }
 import ../rules/parade { Parade }
 import ../rules/streets { cell_at }
 import ../state/clock
 import ../state/game
-import ./marchers { Marchers }
+import ./crossing_marks { Collisions, Signposts }
+import ./marchers { Carpets, Marchers }
 
 const frame = "0 0 {town_width * square} {town_height * square}"
 
@@ -16,6 +17,9 @@ pub view TownMap() {
   <div class="town">
     <svg viewBox={frame} aria-hidden="true"><Streets/><Scenery/></svg>
     <svg class="traffic" viewBox={frame} role="img" aria-label="The town on beat {clock.beat}">
+      <Signposts/>
+      <Carpets/>
+      <Collisions/>
       <Marchers/>
     </svg>
   </div>
@@ -32,7 +36,7 @@ view Streets() {
   for number, parade in town.parades key number {
     <g class="team-{team_of(number).name}">
       <path class="street" d={street_of(parade)}/>
-      <path class="route" d={street_of(parade)}/>
+      <path class="arrows" d={arrows_along(parade.route)}/>
     </g>
   }
   for index, crossing in town.crossings key index {

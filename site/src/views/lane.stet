@@ -1,0 +1,55 @@
+// One crossing on the timeline: a comb from above, a comb from below, and marks where they clash.
+import ../art/cast { crossing_letter, team_of }
+import ../rules/combs { comb_at }
+import ../rules/streets { Crossing, Spot }
+import ../state/game
+import ./portrait { Portrait }
+
+// How much of the timeline's width some beats take up.
+pub fn percent_of(beats: Int) -> F64 { F64(beats) * 100.0 / F64(game.show.last_beat + 1) }
+
+pub view Lane(index: Int, crossing: Crossing) {
+  town = game.level.town
+
+  <div class="lane" role="group" aria-label="Crossing {crossing_letter(index)}">
+    <Comb spot={crossing.first} is_upper={true}/>
+    <Comb spot={crossing.second} is_upper={false}/>
+    for tangle in game.show.tangles if tangle.crossing == index key tangle.beat {
+      first = town.act_of(crossing.first.parade, tangle.first)
+      second = town.act_of(crossing.second.parade, tangle.second)
+      <i
+        class="tangle"
+        role="img"
+        aria-label="Beat {tangle.beat}: {first.title} and {second.title} tangle"
+        style.left="{percent_of(tangle.beat)}%"
+        style.width="{percent_of(1)}%"
+      ></i>
+    }
+  </div>
+}
+
+view Comb(spot: Spot, is_upper: Bool) {
+  teeth = comb_at(game.level.town, game.show, spot)
+  from = teeth[0].from
+  until = teeth[teeth.size - 1].until
+
+  <div class="comb team-{team_of(spot.parade).name}" class.upper={is_upper}>
+    <div
+      class="spine"
+      style.left="{percent_of(from)}%"
+      style.width="{percent_of(until - from)}%"
+    ></div>
+    for tooth in teeth key tooth.group {
+      act = game.level.town.act_of(spot.parade, tooth.group)
+      <div
+        class="tooth"
+        role="img"
+        aria-label="{act.title}, from beat {tooth.from} to {tooth.until - 1}"
+        style.left="{percent_of(tooth.from)}%"
+        style.width="{percent_of(tooth.until - tooth.from)}%"
+      >
+        <Portrait act={act}/>
+      </div>
+    }
+  </div>
+}

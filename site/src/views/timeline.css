@@ -1,0 +1,87 @@
+.timeline {
+  --ruler-height: 30px;
+  --lane-height: clamp(40px, 25vh / var(--lanes), 72px);
+  --lane-gap: 6px;
+  display: grid;
+  grid-template-columns: auto minmax(0, 1fr);
+  gap: 10px;
+  user-select: none;
+  -webkit-user-select: none;
+}
+
+.letters {
+  display: grid;
+  grid-auto-rows: var(--lane-height);
+  gap: var(--lane-gap);
+  align-items: center;
+  padding-top: calc(var(--ruler-height) + var(--lane-gap));
+}
+
+.letters b {
+  display: grid;
+  place-items: center;
+  width: 24px;
+  height: 24px;
+  border-radius: 50%;
+  background: var(--clear);
+  color: #fff;
+  font-size: 14px;
+  transition: background 0.3s;
+}
+
+.letters .tangled { background: var(--tangle); }
+
+.track {
+  position: relative;
+  display: grid;
+  gap: var(--lane-gap);
+  cursor: ew-resize;
+  touch-action: pan-y;
+}
+
+.ruler {
+  position: relative;
+  height: var(--ruler-height);
+  background: linear-gradient(90deg, var(--edge) 1px, transparent 1px) left bottom repeat-x;
+}
+
+.ruler span,
+.playhead {
+  position: absolute;
+  display: flex;
+  justify-content: center;
+  font-size: 12px;
+  line-height: 20px;
+  font-variant-numeric: tabular-nums;
+}
+
+.ruler span { color: var(--muted-foreground); }
+
+.playhead {
+  inset-block: 0;
+  align-items: flex-start;
+  pointer-events: none;
+}
+
+.playhead::before {
+  content: "";
+  position: absolute;
+  inset: 18px -1px -4px;
+  border: 2px solid var(--foreground);
+  border-radius: 5px;
+}
+
+.playhead b {
+  position: relative;
+  flex: none;
+  min-width: 28px;
+  border-radius: 7px;
+  background: var(--foreground);
+  color: var(--panel);
+  text-align: center;
+}
+
+input:focus-visible ~ .playhead b {
+  outline: 3px solid var(--ring);
+  outline-offset: 2px;
+}

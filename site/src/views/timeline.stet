@@ -1,0 +1,68 @@
+// The whole show from left to right, with a lane for each crossing. Dragging along it picks a beat.
+import ../art/cast { crossing_letter }
+import ../state/clock
+import ../state/game
+import ./lane { Lane, percent_of }
+
+pub view Timeline() {
+  // The pointer that's dragging the playhead, so that a second finger doesn't fight it.
+  var holder: Int? = none
+
+  <div class="timeline" style.--lanes={game.level.town.crossings.size}>
+    <div class="letters" aria-hidden="true">
+      for index in 0..game.level.town.crossings.size {
+        <b class.tangled={game.show.tangles.any(it => it.crossing == index)}>
+          {crossing_letter(index)}
+        </b>
+      }
+    </div>
+    <div
+      class="track"
+      on.pointerdown={
+        if event.button != 0 { return }
+        @holder = event.id
+        seek_to(event)
+      }
+      on.pointermove={if @holder == event.id { seek_to(event) }}
+      on.pointerup={if @holder == event.id { @holder = none }}
+      on.pointercancel={if @holder == event.id { @holder = none }}
+    >
+      <input
+        class="sr-only"
+        type="range"
+        aria-label="Beat"
+        min="0"
+        max={game.show.last_beat}
+        value={clock.beat}
+        on.input={clock.seek(value)}
+      />
+      <Ruler/>
+      for index, crossing in game.level.town.crossings key (game.level_index, index) {
+        <Lane index={index} crossing={crossing}/>
+      }
+      <div
+        class="playhead"
+        style.left="{percent_of(clock.beat)}%"
+        style.width="{percent_of(1)}%"
+        aria-hidden="true"
+      >
+        <b>{clock.beat}</b>
+      </div>
+    </div>
+  </div>
+}
+
+fn seek_to(event: PointerEvent) {
+  beats = F64(game.show.last_beat + 1)
+  clock.seek((event.x / event.width * beats).floor().to_int_clamped(0, game.show.last_beat))
+}
+
+view Ruler() {
+  spacing = if game.show.last_beat > 40 { 10 } else { 5 }
+
+  <div class="ruler" style.background-size="{percent_of(1)}% 5px" aria-hidden="true">
+    for beat in 0..=game.show.last_beat if beat % spacing == 0 {
+      <span style.left="{percent_of(beat)}%" style.width="{percent_of(1)}%">{beat}</span>
+    }
+  </div>
+}
