@@ -60,8 +60,8 @@ body { background: var(--paper); }
 
 .page > main {
   display: grid;
-  grid-template-rows: minmax(0, 1fr) auto;
-  gap: 12px;
+  grid-template: minmax(0, 1fr) auto / minmax(0, 1fr) 350px;
+  gap: 10px;
 }
 
 .stage {
@@ -70,9 +70,17 @@ body { background: var(--paper); }
   border-radius: 16px;
 }
 
-.deck {
+.panel {
   padding: 10px 14px 12px;
   border: 1px solid var(--edge);
   border-radius: 16px;
   background: var(--panel);
+}
+
+.clipboard {
+  display: flex;
+  flex-direction: column;
+  grid-area: 1 / 2 / 3;
+  gap: 10px;
+  overflow-y: auto;
 }

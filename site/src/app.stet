@@ -1,7 +1,10 @@
+import widgets/toasts
 import ./art/figures { FigureDrawings }
 import ./art/scenery { SceneryDrawings }
+import ./views/roster { Roster }
 import ./views/timeline { Timeline }
 import ./views/town_map { TownMap }
+import ./views/verdict { Verdict }
 
 view Page() {
   <div class="page">
@@ -10,7 +13,12 @@ view Page() {
     <header class="masthead"><h1>"Parades " <i>"at the"</i> " Crossroads"</h1></header>
     <main>
       <section class="stage" aria-label="Town"><TownMap/></section>
-      <section class="deck" aria-label="Timeline"><Timeline/></section>
+      <section class="deck panel" aria-label="Timeline"><Timeline/></section>
+      <div class="clipboard">
+        <Verdict/>
+        <section class="panel" aria-label="Parades"><Roster/></section>
+      </div>
     </main>
+    <toasts.ToastList/>
   </div>
 }

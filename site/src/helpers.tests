@@ -10,7 +10,7 @@ pub fn scrub(tab: BrowserTab, beat: Int) {
 // The squares that an act's figures are drawn on, from its head to its tail.
 pub fn squares_of(tab: BrowserTab, act: Str, length: Int) -> List<(Int, Int)> {
   List.filled_by(length, place => {
-    transform = tab.attribute(css("[data-act={act}] use:nth-of-type({place + 1})"), "transform")
+    transform = tab.attribute(css("[data-act={act}] > use:nth-of-type({place + 1})"), "transform")
       else panic("not drawn")
     numbers =
       transform.replace("translate(", "").replace(".0", "").replace(")", "").split(' ').list()
@@ -30,3 +30,5 @@ pub fn labels_of(tab: BrowserTab, selector: Str) -> List<Text> {
 }
 
 pub fn beat_of(tab: BrowserTab) -> Int { tab.value("Beat").to_int() else panic("not a beat") }
+
+pub fn verdict_of(tab: BrowserTab) -> Text { tab.texts(css(".verdict h2")).join("") }

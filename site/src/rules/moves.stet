@@ -1,0 +1,29 @@
+// What it means to pick a group while looking at some beat.
+import ./parade { Parade, Pause }
+
+// Gives the first beat after `beat` on which a group moves. A pause goes there, so that it always
+// costs the group a step, and picking the group again adds a second pause after the first.
+pub fn next_step(track: [Int], beat: Size) -> Int? {
+  claim if result is some(step) { beat < step < track.size and track[step] != track[step - 1] }
+  claim every earlier in beat + 1..(result else track.size) { track[earlier] == track[earlier - 1] }
+
+  for step in beat + 1..track.size {
+    if track[step] != track[step - 1] { return step }
+  }
+
+  none
+}
+
+pub type Stance = marching | marking_time(pauses: Int) | held_up
+
+// Says whether a group misses any steps from `beat` until it next moves, and why.
+pub fn stance_of(parade: Parade, track: [Int], own_pauses: [Pause], beat: Size) -> Stance {
+  until = next_step(track, beat) else track.size
+  pauses = own_pauses.count(it => beat <= it.beat < until)
+  if pauses > 0 { return :marking_time(pauses) }
+  for coming in beat..until {
+    if parade.steps_on(coming) and track[coming] == track[coming - 1] { return :held_up }
+  }
+
+  :marching
+}

@@ -1,0 +1,21 @@
+// What the player can do. These are what the buttons, the map and the keys call.
+import widgets/toasts
+import ../rules/moves { next_step }
+import ../rules/parade { Pause }
+import ./clock
+import ./game
+
+// The pause that picking a group would add now.
+pub fn pause_for(parade: Int, group: Int) -> Pause? {
+  Pause { parade, group, beat: try next_step(game.show.tracks[parade][group], clock.beat) }
+}
+
+pub fn mark_time(parade: Int, group: Int) {
+  if game.plan.spare() == 0 {
+    toasts.show("You have no pauses left. Take one back to try another.")
+  } else if pause_for(parade, group) is some(pause) {
+    game.add_pause(pause)
+  } else {
+    toasts.show("That group has no steps left. Go back along the timeline first.")
+  }
+}

@@ -1,0 +1,41 @@
+// Each parade's tempo, and a button for each of its groups, from the front.
+import ../art/cast { team_of }
+import ../rules/parade { Parade }
+import ../state/clock
+import ../state/controls
+import ../state/game
+import ./portrait { Portrait }
+
+pub view Roster() {
+  for number, parade in game.level.town.parades key number {
+    team = team_of(number)
+    <div class="parade team-{team.name}" role="group" aria-label="{team.title} parade">
+      <div class="caption">
+        <h3>{team.title}</h3>
+        <small>
+          if parade.tempo == 1 { "steps on every beat" } else { "steps every {parade.tempo} beats" }
+        </small>
+        <Metronome parade={parade}/>
+      </div>
+      <div class="groups">
+        for index, group in parade.groups key index {
+          <button
+            class="plain"
+            aria-label="Pause the {group.act.title.lower_ascii()}"
+            on.click={controls.mark_time(number, index)}
+          >
+            <Portrait act={group.act}/>
+            <span>{group.act.title}</span>
+          </button>
+        }
+      </div>
+    </div>
+  }
+}
+
+// The large dot lights up on the beats that the parade steps on.
+view Metronome(parade: Parade) {
+  <span class="metronome" aria-hidden="true">
+    for count in 0..parade.tempo { <i class.lit={clock.beat % parade.tempo == count}></i> }
+  </span>
+}
