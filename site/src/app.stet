@@ -1,6 +1,8 @@
 import widgets/toasts
+import widgets/tooltips
 import ./art/figures { FigureDrawings }
 import ./art/scenery { SceneryDrawings }
+import ./views/pause_list { PauseList }
 import ./views/roster { Roster }
 import ./views/timeline { Timeline }
 import ./views/town_map { TownMap }
@@ -17,8 +19,10 @@ view Page() {
       <div class="clipboard">
         <Verdict/>
         <section class="panel" aria-label="Parades"><Roster/></section>
+        <section class="panel" aria-label="Pauses"><PauseList/></section>
       </div>
     </main>
     <toasts.ToastList/>
+    <tooltips.Tooltips/>
   </div>
 }

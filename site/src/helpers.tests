@@ -32,3 +32,5 @@ pub fn labels_of(tab: BrowserTab, selector: Str) -> List<Text> {
 pub fn beat_of(tab: BrowserTab) -> Int { tab.value("Beat").to_int() else panic("not a beat") }
 
 pub fn verdict_of(tab: BrowserTab) -> Text { tab.texts(css(".verdict h2")).join("") }
+
+pub fn tickets_of(tab: BrowserTab) -> List<Text> { tab.texts(css(".ticket .name")) }

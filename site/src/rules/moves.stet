@@ -27,3 +27,23 @@ pub fn stance_of(parade: Parade, track: [Int], own_pauses: [Pause], beat: Size) 
 
   :marching
 }
+
+pub type Direction = earlier | later
+
+// Gives the nearest of the parade's beats that a pause can move to, past its group's other pauses.
+pub fn free_beat(
+  parade: Parade,
+  pauses: [Pause],
+  pause: Pause,
+  direction: Direction,
+  last_beat: Int,
+) -> Int? {
+  claim if result is some(beat) {
+    0 < beat <= last_beat and not pauses.has(Pause { ..pause, beat })
+  }
+
+  stride = if direction == :later { Int(parade.tempo) } else { -Int(parade.tempo) }
+  var beat = pause.beat + stride
+  while pauses.has(Pause { ..pause, beat }) { beat += stride }
+  if 0 < beat <= last_beat { beat } else { none }
+}

@@ -22,3 +22,12 @@ test "a group is marking time from its last step until the pause is over" {
     == [Stance.marching, :held_up, :held_up, :marching]
   expect stance_of(parade, tracks[2], [], 4) == :marching
 }
+
+test "a pause moves by whole steps, hops over its group's others, and stays on the timeline" {
+  parade = book(3, [], [(:cake, 5), (:whale, 4)])
+  pauses = [pause(0, 0, 3), pause(0, 0, 6), pause(0, 1, 9)]
+  expect free_beat(parade, pauses, pauses[0], :later, 11) == 9
+  expect free_beat(parade, pauses, pauses[1], :earlier, 11) is none
+  expect free_beat(parade, pauses, pauses[2], :earlier, 11) == 6
+  expect free_beat(parade, pauses, pauses[2], :later, 11) is none
+}

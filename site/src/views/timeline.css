@@ -57,6 +57,24 @@
 
 .ruler span { color: var(--muted-foreground); }
 
+.flag {
+  position: absolute;
+  display: flex;
+  justify-content: center;
+  transition: left 0.2s;
+}
+
+/* This is a small pause sign in the parade's color. */
+.flag::before {
+  content: "";
+  flex: none;
+  width: 13px;
+  height: 13px;
+  border-radius: 50%;
+  background: linear-gradient(90deg, #fff 35%, transparent 0 65%, #fff 0) center / 6px 6px no-repeat var(--team);
+  box-shadow: 0 0 0 1px var(--panel);
+}
+
 .playhead {
   inset-block: 0;
   align-items: flex-start;

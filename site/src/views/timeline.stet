@@ -1,5 +1,5 @@
 // The whole show from left to right, with a lane for each crossing. Dragging along it picks a beat.
-import ../art/cast { crossing_letter }
+import ../art/cast { crossing_letter, team_of }
 import ../state/clock
 import ../state/game
 import ./lane { Lane, percent_of }
@@ -63,6 +63,16 @@ view Ruler() {
   <div class="ruler" style.background-size="{percent_of(1)}% 5px" aria-hidden="true">
     for beat in 0..=game.show.last_beat if beat % spacing == 0 {
       <span style.left="{percent_of(beat)}%" style.width="{percent_of(1)}%">{beat}</span>
+    }
+    for index, pause in game.plan.pauses key index {
+      // Pauses on one beat are stacked, so that each can be seen.
+      below = game.plan.pauses[..index].count(it => it.beat == pause.beat)
+      <i
+        class="flag team-{team_of(pause.parade).name}"
+        style.left="{percent_of(pause.beat)}%"
+        style.width="{percent_of(1)}%"
+        style.bottom="{below * 7 - 4}px"
+      ></i>
     }
   </div>
 }
