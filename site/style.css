@@ -84,3 +84,16 @@ body { background: var(--paper); }
   gap: 10px;
   overflow-y: auto;
 }
+
+.deck-top {
+  display: flex;
+  align-items: center;
+  gap: 14px;
+  margin-bottom: 6px;
+}
+
+.commentary {
+  margin: 0;
+  font-size: 0.92rem;
+  line-height: 1.2;
+}

@@ -2,10 +2,13 @@ import widgets/toasts
 import widgets/tooltips
 import ./art/figures { FigureDrawings }
 import ./art/scenery { SceneryDrawings }
+import ./state/game
+import ./views/confetti { Confetti }
 import ./views/pause_list { PauseList }
 import ./views/roster { Roster }
 import ./views/timeline { Timeline }
 import ./views/town_map { TownMap }
+import ./views/transport { Transport }
 import ./views/verdict { Verdict }
 
 view Page() {
@@ -14,8 +17,14 @@ view Page() {
     <SceneryDrawings/>
     <header class="masthead"><h1>"Parades " <i>"at the"</i> " Crossroads"</h1></header>
     <main>
-      <section class="stage" aria-label="Town"><TownMap/></section>
-      <section class="deck panel" aria-label="Timeline"><Timeline/></section>
+      <section class="stage" aria-label="Town">
+        <TownMap/>
+        if game.stars > 0 { <Confetti/> }
+      </section>
+      <section class="deck panel" aria-label="Timeline">
+        <div class="deck-top"><Transport/><p class="commentary">{game.level.tip}</p></div>
+        <Timeline/>
+      </section>
       <div class="clipboard">
         <Verdict/>
         <section class="panel" aria-label="Parades"><Roster/></section>

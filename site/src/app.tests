@@ -1,4 +1,4 @@
-import test_tabs { css, open_tab, role }
+import test_tabs { css, open_tab, role, wait }
 import ./helpers { beat_of, labels_of, scrub, squares_of, tickets_of, verdict_of }
 
 with test_tabs
@@ -91,7 +91,7 @@ test "a pause beyond the allowance is refused" {
 
 test "a pause after the end of the timeline is refused" {
   tab = open_tab("/")
-  scrub(tab, 16)
+  scrub(tab, 17)
   tab.click("Pause the cake")
   expect tab.is_visible("That group has no steps left. Go back along the timeline first.")
 }
@@ -126,4 +126,53 @@ test "taking back, clearing, undoing and redoing" {
   expect tickets_of(tab) == ["Ducks, beat 1", "Cake, beat 2", "Ducks, beat 2"]
   tab.click("Redo")
   expect tickets_of(tab) == ["Cake, beat 2", "Ducks, beat 2"] and tab.count(css(".flag")) == 2
+}
+
+test "playing goes a beat at a time, stops at the end, and then starts over" {
+  tab = open_tab("/")
+  tab.click("Play")
+  wait(1s)
+  expect beat_of(tab) == 3
+  wait(10s)
+  expect beat_of(tab) == 17
+  tab.click("Play")
+  wait(400ms)
+  tab.click("Stop")
+  wait(2s)
+  expect beat_of(tab) == 1
+}
+
+test "moving the playhead stops the playing, and never leaves the timeline" {
+  tab = open_tab("/")
+  tab.click("Previous beat")
+  expect beat_of(tab) == 0
+  tab.click("Play")
+  wait(700ms)
+  tab.click("Next beat")
+  wait(2s)
+  expect beat_of(tab) == 3
+  scrub(tab, 17)
+  tab.click("Next beat")
+  expect beat_of(tab) == 17
+  tab.click("Back to the start")
+  expect beat_of(tab) == 0
+}
+
+test "Next tangle visits each tangle in turn" {
+  tab = open_tab("/")
+  tab.click("Pause the brass band")
+  for beat in [8, 9, 8] {
+    tab.click("Next tangle")
+    expect beat_of(tab) == beat
+  }
+}
+
+test "clearing the last tangle plays the show from the start" {
+  tab = open_tab("/")
+  scrub(tab, 6)
+  expect tab.count(css(".confetti")) == 0
+  tab.click("Pause the cake")
+  wait(700ms)
+  expect beat_of(tab) == 2 and tab.is_visible("Stop")
+  expect tab.count(css(".confetti")) == 1 and tab.is_disabled("Next tangle")
 }

@@ -2,6 +2,7 @@
 import ./game
 
 pub var beat = 0
+pub var is_playing = false
 
 // The time that the map is drawn at. It glides after `beat`, and only affects the picture.
 pub var drawn_time = 0.0
@@ -9,9 +10,54 @@ pub var drawn_time = 0.0
 // The glide covers about two thirds of the way in this time.
 const glide_ms = 55.0
 
-pub fn seek(wanted: Int) { @beat = wanted.clamp(0, game.show.last_beat) }
+// A town of slow parades is played faster, so that it doesn't drag.
+live beat_length = 130ms + 170ms / (game.level.town.parades.map(it => Int(it.tempo)).min() else 1)
 
-pub fn wants_stillness() -> Bool { Window.matches_media("(prefers-reduced-motion: reduce)") }
+pub fn seek(wanted: Int) {
+  @is_playing = false
+  @beat = wanted.clamp(0, game.show.last_beat)
+}
+
+// After the last tangle, this goes round to the first.
+pub fn seek_next_tangle() {
+  tangles = game.show.tangles
+  now = @beat
+  next = tangles.first_where(it => it.beat > now) else tangles.first() else return
+  seek(next.beat)
+}
+
+// Goes to the start without a glide, so that the parades aren't seen marching backward.
+pub fn rewind() {
+  seek(0)
+  @drawn_time = 0.0
+}
+
+pub fn toggle_playing() {
+  if not @is_playing and @beat == game.show.last_beat { rewind() }
+  @is_playing = not @is_playing
+}
+
+task play {
+  run while @is_playing
+
+  while @beat < game.show.last_beat {
+    await sleep(@beat_length)
+    @beat += 1
+  }
+
+  @is_playing = false
+}
+
+// The reward for clearing a puzzle is to watch the parades thread through each other.
+task play_on_triumph {
+  restart on game.triumphs
+
+  if game.triumphs == 0 or wants_stillness() { return }
+  rewind()
+  @is_playing = true
+}
+
+fn wants_stillness() -> Bool { Window.matches_media("(prefers-reduced-motion: reduce)") }
 
 task glide {
   run while @drawn_time != F64(@beat)

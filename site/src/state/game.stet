@@ -10,12 +10,19 @@ pub var level_index = 0
 pub var plan = Plan(levels[0].allowance())
 pub var history = undo.History<Plan>.new()
 
+// How many of the player's changes have cleared a last tangle.
+pub var triumphs = 0
+
 pub live level = levels[@level_index]
 pub live show = Show(@level.town, @plan.pauses, @plan.allowance)
 pub live stars = @level.stars(@plan.pauses.size, @show.tangles.size)
 
 // Every change to the plan goes through here, and is one step for Undo.
-fn change_plan(change: fn(edit Plan)) { @history.change(edit @plan, change) }
+fn change_plan(change: fn(edit Plan)) {
+  was_tangled = @stars == 0
+  @history.change(edit @plan, change)
+  if was_tangled and @stars > 0 { @triumphs += 1 }
+}
 
 pub fn add_pause(pause: Pause) {
   change_plan(it => { it.add(pause) })
