@@ -51,8 +51,14 @@ body { background: var(--paper); }
   padding: 10px 16px 16px;
 }
 
+.masthead {
+  display: flex;
+  align-items: center;
+  gap: 6px;
+}
+
 .masthead h1 {
-  margin: 0;
+  margin: 0 auto 0 0;
   font-size: 1.6rem;
 }
 

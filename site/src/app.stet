@@ -5,6 +5,7 @@ import ./art/scenery { SceneryDrawings }
 import ./state/game
 import ./views/confetti { Confetti }
 import ./views/pause_list { PauseList }
+import ./views/puzzle_picker { PuzzlePicker }
 import ./views/roster { Roster }
 import ./views/timeline { Timeline }
 import ./views/town_map { TownMap }
@@ -15,8 +16,11 @@ view Page() {
   <div class="page">
     <FigureDrawings/>
     <SceneryDrawings/>
-    <header class="masthead"><h1>"Parades " <i>"at the"</i> " Crossroads"</h1></header>
-    <main>
+    <header class="masthead">
+      <h1>"Parades " <i>"at the"</i> " Crossroads"</h1>
+      <PuzzlePicker/>
+    </header>
+    <main key={game.level_index}>
       <section class="stage" aria-label="Town">
         <TownMap/>
         if game.stars > 0 { <Confetti/> }

@@ -34,3 +34,8 @@ pub fn beat_of(tab: BrowserTab) -> Int { tab.value("Beat").to_int() else panic("
 pub fn verdict_of(tab: BrowserTab) -> Text { tab.texts(css(".verdict h2")).join("") }
 
 pub fn tickets_of(tab: BrowserTab) -> List<Text> { tab.texts(css(".ticket .name")) }
+
+pub fn open_puzzle(tab: BrowserTab, number: Int) {
+  tab.click("Choose a puzzle")
+  tab.click(css(".puzzle:nth-child({number})"))
+}

@@ -1,8 +1,11 @@
 // Turns positions on a route into points of the map.
+import ../rules/level { town_height, town_width }
 import ../rules/parade { Cell }
 
 // The side of a square, in the map's units.
 pub const square = 40
+
+pub const frame = "0 0 {town_width * square} {town_height * square}"
 
 // The streets and the scenery go this many squares beyond the town, to fill a frame of any shape.
 pub const outskirts = 7
@@ -47,6 +50,10 @@ pub fn path_along(route: [Cell], from: F64, to: F64) -> Text {
   stops.push(to)
   points = stops.map(stop => point_along(route, stop))
   "M" + points.map(it => "{it.x.to_fixed(1)} {it.y.to_fixed(1)}").join("L")
+}
+
+pub fn street_along(route: [Cell]) -> Text {
+  path_along(route, F64(-outskirts), F64(route.size + outskirts))
 }
 
 // An SVG path with an arrowhead on each square, which shows the way and makes gaps easy to count.

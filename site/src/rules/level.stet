@@ -1,5 +1,6 @@
 // A puzzle, and how an answer to it is rated.
-import ./parade { Act, Group, Parade, Tempo }
+import ./parade { Act, Group, Parade, Pause, Tempo }
+import ./plan { Plan }
 import ./streets { route_through }
 import ./town { Town }
 
@@ -24,6 +25,20 @@ pub fn Level.stars(self, pauses: Size, tangled_beats: Size) -> Stars {
 
   if tangled_beats > 0 { return 0 }
   (3 - (pauses - @par)).clamp(0, 3)
+}
+
+// Makes a plan of saved pauses. They could have been saved by another version, or by hand, so any
+// that this puzzle couldn't have been given are left out.
+pub fn Level.plan_of(self, pauses: [Pause]) -> Plan {
+  last_beat = @town.last_beat(@allowance())
+  var plan = Plan(@allowance())
+  for pause in pauses {
+    parade = @town.parades.get(pause.parade) else continue
+    is_on_timeline = parade.steps_on(pause.beat) and pause.beat <= last_beat
+    if is_on_timeline and 0 <= pause.group < parade.groups.size { plan.add(pause) }
+  }
+
+  plan
 }
 
 // Books a parade along a route. Its lineup gives each act and where its head starts.

@@ -1,5 +1,6 @@
 import ./level { town_height, town_width }
 import ./parade { Cell }
+import ./samples { pause }
 import ./show { Show }
 import ./solver { solve }
 import ./streets { cell_at }
@@ -46,4 +47,13 @@ test "each pause over par costs a star, and a tangle costs them all" {
   expect level.par == 2 and level.allowance() == 4
   expect [2, 3, 4].map(pauses => level.stars(pauses, 0)) == [3, 2, 1]
   expect level.stars(2, 1) == 0
+}
+
+test "saved pauses that don't fit the puzzle are left out" {
+  unfit = [
+    pause(2, 0, 2), pause(-1, 0, 2), pause(1, 2, 2), pause(1, 0, 3), pause(1, 0, 0),
+    pause(0, 0, 18),
+  ]
+  fit = [pause(0, 2, 17), pause(0, 2, 17), pause(1, 1, 2), pause(1, 1, 4), pause(1, 1, 6)]
+  expect levels[0].plan_of(unfit[..] + fit).pauses == fit[1..4]
 }

@@ -1,4 +1,5 @@
 // What a parade is made of. A position is a count of squares along the parade's route.
+import json { Json }
 
 // A group's length is the number of squares that it takes up.
 pub table Act | title: Str   | length: Int {
@@ -37,3 +38,4 @@ pub fn Parade.steps_on(self, beat: Int) -> Bool { beat > 0 and beat % @tempo == 
 
 // Tells a group to mark time on `beat`, in place of the step that it would take then.
 pub data Pause { parade: Int, group: Int, beat: Int }
+Pause is Json

@@ -19,3 +19,8 @@ pub fn mark_time(parade: Int, group: Int) {
     toasts.show("That group has no steps left. Go back along the timeline first.")
   }
 }
+
+pub fn open_puzzle(index: Int) {
+  clock.rewind()
+  game.open(index)
+}

@@ -1,13 +1,18 @@
 // The puzzle that's open, and the player's pauses.
+import storage
 import extra/undo
+import ../rules/level { Level, Stars }
 import ../rules/levels { levels }
 import ../rules/moves { Direction, free_beat }
 import ../rules/parade { Pause }
 import ../rules/plan { Plan }
+import ../rules/progress { Progress }
 import ../rules/show { Show }
 
-pub var level_index = 0
-pub var plan = Plan(levels[0].allowance())
+live saved = storage.slot("parades", Progress {})
+
+pub var level_index = levels.find_where(it => it.name == @saved.value.open_puzzle) else 0
+pub var plan = saved_plan(levels[@level_index])
 pub var history = undo.History<Plan>.new()
 
 // How many of the player's changes have cleared a last tangle.
@@ -17,11 +22,30 @@ pub live level = levels[@level_index]
 pub live show = Show(@level.town, @plan.pauses, @plan.allowance)
 pub live stars = @level.stars(@plan.pauses.size, @show.tangles.size)
 
-// Every change to the plan goes through here, and is one step for Undo.
+fn saved_plan(puzzle: Level) -> Plan { puzzle.plan_of(@saved.value.record_of(puzzle.name).pauses) }
+
+pub fn best_stars(puzzle: Level) -> Stars { @saved.value.record_of(puzzle.name).stars }
+
+// Undo starts afresh, since its plans are for the puzzle that was open.
+pub fn open(index: Int) {
+  if index == @level_index { return }
+  @level_index = index
+  @plan = saved_plan(levels[index])
+  @history.clear()
+  @saved.change(it => it.open_puzzle = levels[index].name)
+}
+
+fn save() {
+  (name, pauses, won) = (@level.name, @plan.pauses, @stars)
+  @saved.change(it => it.note(name, pauses, won))
+}
+
+// Each change is one step for Undo.
 fn change_plan(change: fn(edit Plan)) {
   was_tangled = @stars == 0
   @history.change(edit @plan, change)
   if was_tangled and @stars > 0 { @triumphs += 1 }
+  save()
 }
 
 pub fn add_pause(pause: Pause) {
@@ -41,6 +65,10 @@ pub fn shift_pause(index: Int, direction: Direction) {
   change_plan(it => { it.move(index, beat) })
 }
 
-pub fn undo_change() { @history.undo(edit @plan) }
+pub fn undo_change() {
+  if @history.undo(edit @plan) { save() }
+}
 
-pub fn redo_change() { @history.redo(edit @plan) }
+pub fn redo_change() {
+  if @history.redo(edit @plan) { save() }
+}

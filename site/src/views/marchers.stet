@@ -47,6 +47,7 @@ view Marcher(number: Int, index: Int, route: [Cell], act: Act) {
   <g
     class="marcher team-{team_of(number).name}"
     data-act={act.name}
+    role="presentation"
     on.click={controls.mark_time(number, index)}
   >
     <Figures route={route} act={act} head={@head}/>

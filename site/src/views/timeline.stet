@@ -37,7 +37,7 @@ pub view Timeline() {
         on.input={clock.seek(value)}
       />
       <Ruler/>
-      for index, crossing in game.level.town.crossings key (game.level_index, index) {
+      for index, crossing in game.level.town.crossings key index {
         <Lane index={index} crossing={crossing}/>
       }
       <div

@@ -1,16 +1,12 @@
 // The town from above, with the parades where they stand on the current beat.
 import ../art/cast { team_of }
-import ../art/geometry { arrows_along, center_of, outskirts, path_along, square }
+import ../art/geometry { arrows_along, center_of, frame, street_along }
 import ../art/plots { lay_out_plots }
-import ../rules/level { town_height, town_width }
-import ../rules/parade { Parade }
 import ../rules/streets { cell_at }
 import ../state/clock
 import ../state/game
 import ./crossing_marks { Collisions, Signposts }
 import ./marchers { Carpets, Marchers }
-
-const frame = "0 0 {town_width * square} {town_height * square}"
 
 // The ground has a drawing of its own, so that it isn't painted again on each frame.
 pub view TownMap() {
@@ -25,17 +21,15 @@ pub view TownMap() {
   </div>
 }
 
-fn street_of(parade: Parade) -> Text {
-  path_along(parade.route, F64(-outskirts), F64(parade.route.size + outskirts))
-}
-
 view Streets() {
   town = game.level.town
 
-  for number, parade in town.parades key number { <path class="curb" d={street_of(parade)}/> }
+  for number, parade in town.parades key number {
+    <path class="curb" d={street_along(parade.route)}/>
+  }
   for number, parade in town.parades key number {
     <g class="team-{team_of(number).name}">
-      <path class="street" d={street_of(parade)}/>
+      <path class="street" d={street_along(parade.route)}/>
       <path class="arrows" d={arrows_along(parade.route)}/>
     </g>
   }

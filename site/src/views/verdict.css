@@ -1,5 +1,4 @@
 .verdict {
-  position: relative;
   display: flex;
   align-items: center;
   justify-content: space-between;
@@ -35,15 +34,21 @@ p {
 .won { color: light-dark(#a86a00, #ffd34e); }
 .won :global(svg) { fill: #ffc531; }
 
-.verdict .stars {
-  position: absolute;
-  top: 12px;
-  right: 14px;
+.headline {
+  display: flex;
+  align-items: center;
+  gap: 8px;
+}
+
+.finale {
+  width: 5.5rem;
+  line-height: 1.2;
+  text-align: center;
 }
 
 .verdict .stars :global(svg) {
-  width: 24px;
-  height: 24px;
+  width: 22px;
+  height: 22px;
 }
 
 .verdict .won { animation: award 0.4s backwards; }
