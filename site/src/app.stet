@@ -3,6 +3,7 @@ import widgets/tooltips
 import ./art/figures { FigureDrawings }
 import ./art/scenery { SceneryDrawings }
 import ./state/game
+import ./views/commentary { Commentary }
 import ./views/confetti { Confetti }
 import ./views/pause_list { PauseList }
 import ./views/puzzle_picker { PuzzlePicker }
@@ -26,7 +27,7 @@ view Page() {
         if game.stars > 0 { <Confetti/> }
       </section>
       <section class="deck panel" aria-label="Timeline">
-        <div class="deck-top"><Transport/><p class="commentary">{game.level.tip}</p></div>
+        <div class="deck-top"><Transport/><Commentary/></div>
         <Timeline/>
       </section>
       <div class="clipboard">

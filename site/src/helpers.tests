@@ -39,3 +39,5 @@ pub fn open_puzzle(tab: BrowserTab, number: Int) {
   tab.click("Choose a puzzle")
   tab.click(css(".puzzle:nth-child({number})"))
 }
+
+pub fn commentary_of(tab: BrowserTab) -> Text { tab.texts(css(".commentary")).join("") }

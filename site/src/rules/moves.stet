@@ -14,6 +14,11 @@ pub fn next_step(track: [Int], beat: Size) -> Int? {
   none
 }
 
+// Lists the groups of a parade whose tracks differ between two shows.
+pub fn delayed_groups(before: [List<Int>], after: [List<Int>]) -> List<Int> {
+  List.filled_by(before.size, group => group).filter(group => before[group] != after[group])
+}
+
 pub type Stance = marching | marking_time(pauses: Int) | held_up
 
 // Says whether a group misses any steps from `beat` until it next moves, and why.

@@ -19,6 +19,8 @@ pub table Act | title: Str   | length: Int {
   big_band    | "Big band"   | 3
 }
 
+pub fn Act.name_in_sentence(self) -> Text { "the {@title.lower_ascii()}" }
+
 // `start` is the position of the group's head on beat 0.
 pub data Group { act: Act, start: Int }
 

@@ -4,6 +4,7 @@ import ../rules/moves { next_step }
 import ../rules/parade { Pause }
 import ./clock
 import ./game
+import ./preview
 
 // The pause that picking a group would add now.
 pub fn pause_for(parade: Int, group: Int) -> Pause? {
@@ -21,6 +22,7 @@ pub fn mark_time(parade: Int, group: Int) {
 }
 
 pub fn open_puzzle(index: Int) {
+  preview.look_away()
   clock.rewind()
   game.open(index)
 }

@@ -26,7 +26,7 @@
   display: flex;
   align-items: flex-end;
   justify-content: center;
-  height: calc(100% - 8px);
+  height: 78%;
   border: 1.5px solid var(--team);
   border-block-width: 1.5px 5px;
   border-radius: 8px 8px 0 0;
@@ -44,27 +44,52 @@
   border-radius: 0 0 8px 8px;
 }
 
-/* A portrait stays above the marks, so that it's plain who is tangled. */
+.tooth.pointed { background: var(--team); }
+
 .tooth :global(svg) {
   z-index: 1;
-  max-width: calc(100% + 6px);
   flex: none;
-  height: 70%;
+  max-width: calc(100% + 4px);
+  height: 72%;
 }
 
-/* A cross marks each beat, so that a tangle doesn't rely on its color. */
+.ghost-tooth {
+  position: absolute;
+  z-index: 3;
+  inset-block: 22% 0;
+  border: 2px dashed var(--foreground);
+  border-radius: 6px;
+}
+
+.upper .ghost-tooth { inset-block: 0 22%; }
+
+/* The red goes behind the portraits, so that it's plain who is tangled. */
 .tangle {
-  --stroke: transparent calc(50% - 1.2px), #fff 0 calc(50% + 1.2px), transparent 0;
-  inset-block: 8px;
-  border-radius: 4px;
+  inset-block: 22%;
+  background: var(--tangle);
+  box-shadow: inset 0 0 0 0.5px #ffffff80;
+}
+
+/* A cross on each beat goes in front of them, so that it's never hidden and needs no color. */
+.tangle::after {
+  --stroke: transparent calc(50% - 1px), #fff 0 calc(50% + 1px), transparent 0;
+  content: "";
+  position: absolute;
+  z-index: 2;
+  top: 50%;
+  left: 50%;
+  width: clamp(11px, 100%, 20px);
+  aspect-ratio: 1;
+  translate: -50% -50%;
+  border-radius: 50%;
   background:
-    linear-gradient(45deg, var(--stroke)) center / min(70%, 9px) min(9px, 30%) no-repeat,
-    linear-gradient(-45deg, var(--stroke)) center / min(70%, 9px) min(9px, 30%) no-repeat,
-    color-mix(in srgb, var(--tangle) 88%, transparent);
-  box-shadow: inset 0 0 0 0.5px #fff;
+    linear-gradient(45deg, var(--stroke)) center / 50% 50% no-repeat,
+    linear-gradient(-45deg, var(--stroke)) center / 50% 50% no-repeat,
+    var(--tangle);
+  box-shadow: 0 0 0 1px #fff;
   animation: appear 0.3s ease-out;
 }
 
 @keyframes appear {
-  from { scale: 1 0; }
+  from { scale: 0; }
 }

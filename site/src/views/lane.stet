@@ -3,6 +3,7 @@ import ../art/cast { crossing_letter, team_of }
 import ../rules/combs { comb_at }
 import ../rules/streets { Crossing, Spot }
 import ../state/game
+import ../state/preview
 import ./portrait { Portrait }
 
 // How much of the timeline's width some beats take up.
@@ -43,6 +44,7 @@ view Comb(spot: Spot, is_upper: Bool) {
       act = game.level.town.act_of(spot.parade, tooth.group)
       <div
         class="tooth"
+        class.pointed={preview.is_pointed_at(spot.parade, tooth.group)}
         role="img"
         aria-label="{act.title}, from beat {tooth.from} to {tooth.until - 1}"
         style.left="{percent_of(tooth.from)}%"
@@ -50,6 +52,18 @@ view Comb(spot: Spot, is_upper: Bool) {
       >
         <Portrait act={act}/>
       </div>
+    }
+    // An outline shows where a tooth would go, if the group that's pointed at were to pause.
+    if preview.trial is some(trial) {
+      for ghost in comb_at(game.level.town, trial.show, spot)
+          if ghost != teeth[ghost.group]
+          key ghost.group {
+        <div
+          class="ghost-tooth"
+          style.left="{percent_of(ghost.from)}%"
+          style.width="{percent_of(ghost.until - ghost.from)}%"
+        ></div>
+      }
     }
   </div>
 }

@@ -1,9 +1,15 @@
-.carpet {
+.carpet,
+.halo {
   fill: none;
   stroke: color-mix(in oklab, var(--team) 70%, white);
   stroke-width: 35;
   stroke-linecap: round;
   stroke-linejoin: round;
+}
+
+.halo {
+  stroke: var(--foreground);
+  stroke-width: 43;
 }
 
 .marcher { cursor: pointer; }

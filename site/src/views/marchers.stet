@@ -6,11 +6,15 @@ import ../rules/parade { Act, Cell }
 import ../state/clock
 import ../state/controls
 import ../state/game
+import ../state/preview
 
 // The carpets are a layer of their own, so that both groups of a tangle can be seen.
 pub view Carpets() {
   for number, parade in game.level.town.parades key number {
     for index, group in parade.groups key index {
+      if preview.is_pointed_at(number, index) {
+        <path class="halo" d={outline(parade.route, group.act, drawn_head(number, index))}/>
+      }
       <path
         class="carpet team-{team_of(number).name}"
         d={outline(parade.route, group.act, drawn_head(number, index))}
@@ -48,6 +52,8 @@ view Marcher(number: Int, index: Int, route: [Cell], act: Act) {
     class="marcher team-{team_of(number).name}"
     data-act={act.name}
     role="presentation"
+    on.pointerenter={if not event.touch { preview.point_at(number, index) }}
+    on.pointerleave={preview.look_away()}
     on.click={controls.mark_time(number, index)}
   >
     <Figures route={route} act={act} head={@head}/>

@@ -58,6 +58,6 @@ button {
   transition: background 0.15s, translate 0.1s;
 }
 
-button:hover { background: color-mix(in oklab, var(--team) 45%, #fffcf4); }
+button.pointed { background: color-mix(in oklab, var(--team) 45%, #fffcf4); }
 button:active { translate: 0 1px; }
 button :global(svg) { height: 34px; }

@@ -4,6 +4,7 @@ import ../rules/parade { Parade }
 import ../state/clock
 import ../state/controls
 import ../state/game
+import ../state/preview
 import ./portrait { Portrait }
 
 pub view Roster() {
@@ -21,7 +22,13 @@ pub view Roster() {
         for index, group in parade.groups key index {
           <button
             class="plain"
-            aria-label="Pause the {group.act.title.lower_ascii()}"
+            aria-label="Pause {group.act.name_in_sentence()}"
+            class.pointed={preview.is_pointed_at(number, index)}
+            on.pointerenter={if not event.touch { preview.point_at(number, index) }}
+            on.pointerleave={preview.look_away()}
+            // A button hears the end of the Tab that reaches it, but nothing from a finger.
+            on.keyup={preview.point_at(number, index)}
+            on.blur={preview.look_away()}
             on.click={controls.mark_time(number, index)}
           >
             <Portrait act={group.act}/>

@@ -1,0 +1,50 @@
+// A line above the timeline, which says what a pause would do, or who is tangled, or gives a tip.
+import ../art/cast { crossing_letter }
+import ../rules/moves { delayed_groups }
+import ../rules/tangles { Tangle }
+import ../state/clock
+import ../state/game
+import ../state/preview { Trial }
+
+pub view Commentary() {
+  live tangles = game.show.tangles.filter(it => it.beat == clock.beat)
+
+  <p class="commentary">
+    if preview.trial is some(trial) {
+      {describe_trial(trial)}
+    } else if not @tangles.is_empty() and not clock.is_playing {
+      {@tangles.map(describe_tangle).join(" ")}
+    } else if game.stars > 0 {
+      "The parades pass through each other like the teeth of combs."
+    } else {
+      {game.level.tip}
+    }
+  </p>
+}
+
+fn name_of(parade: Int, group: Int) -> Text {
+  game.level.town.act_of(parade, group).name_in_sentence()
+}
+
+fn describe_trial(trial: Trial) -> Text {
+  pause = trial.pause
+  behind = delayed_groups(game.show.tracks[pause.parade], trial.show.tracks[pause.parade])
+    .filter(group => group != pause.group)
+    .map(group => name_of(pause.parade, group))
+  victims = if behind.is_empty() { "nobody else" } else { in_words(behind) }
+  "Pausing {name_of(pause.parade, pause.group)} on beat {pause.beat} would hold up {victims}."
+}
+
+fn describe_tangle(tangle: Tangle) -> Text {
+  crossing = game.level.town.crossings[tangle.crossing]
+  first = name_of(crossing.first.parade, tangle.first)
+  second = name_of(crossing.second.parade, tangle.second)
+  "At {crossing_letter(tangle.crossing)}, {first} and {second} are tangled."
+}
+
+fn in_words(names: [Text]) -> Text {
+  last = names.size - 1
+  if last == 0 { names[0] } else { "{names[..last].join(", ")} and {names[last]}" }
+}
+
+expect in_words(["a", "b", "c"]) == "a, b and c"
