@@ -103,3 +103,12 @@ body { background: var(--paper); }
   font-size: 0.92rem;
   line-height: 1.2;
 }
+
+.hinted {
+  outline: 3px solid var(--ring);
+  animation: beckon 0.6s 4 alternate;
+}
+
+@keyframes beckon {
+  to { outline-offset: 3px; }
+}

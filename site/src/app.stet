@@ -1,7 +1,9 @@
+import icons { Icon }
 import widgets/toasts
 import widgets/tooltips
 import ./art/figures { FigureDrawings }
 import ./art/scenery { SceneryDrawings }
+import ./state/advice
 import ./state/game
 import ./views/commentary { Commentary }
 import ./views/confetti { Confetti }
@@ -20,6 +22,9 @@ view Page() {
     <header class="masthead">
       <h1>"Parades " <i>"at the"</i> " Crossroads"</h1>
       <PuzzlePicker/>
+      <button class="ghost" disabled={game.stars == 3} on.click={advice.ask()}>
+        <Icon name={icons.lightbulb}/>"Hint"
+      </button>
     </header>
     <main key={game.level_index}>
       <section class="stage" aria-label="Town">

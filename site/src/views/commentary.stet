@@ -1,7 +1,9 @@
-// A line above the timeline, which says what a pause would do, or who is tangled, or gives a tip.
+// A line above the timeline, which says whatever is most useful at the moment.
 import ../art/cast { crossing_letter }
+import ../rules/hints { Hint }
 import ../rules/moves { delayed_groups }
 import ../rules/tangles { Tangle }
+import ../state/advice
 import ../state/clock
 import ../state/game
 import ../state/preview { Trial }
@@ -12,6 +14,8 @@ pub view Commentary() {
   <p class="commentary">
     if preview.trial is some(trial) {
       {describe_trial(trial)}
+    } else if advice.hint is some(hint) {
+      <b role="alert">{describe_hint(hint)}</b>
     } else if not @tangles.is_empty() and not clock.is_playing {
       {@tangles.map(describe_tangle).join(" ")}
     } else if game.stars > 0 {
@@ -33,6 +37,16 @@ fn describe_trial(trial: Trial) -> Text {
     .map(group => name_of(pause.parade, group))
   victims = if behind.is_empty() { "nobody else" } else { in_words(behind) }
   "Pausing {name_of(pause.parade, pause.group)} on beat {pause.beat} would hold up {victims}."
+}
+
+fn describe_hint(hint: Hint) -> Text {
+  match hint {
+    :give(pause) => "Try pausing {name_of(pause.parade, pause.group)} on beat {pause.beat}."
+    :take_back(index) => {
+      pause = game.plan.pauses[index]
+      "Try taking back the pause for {name_of(pause.parade, pause.group)} on beat {pause.beat}."
+    }
+  }
 }
 
 fn describe_tangle(tangle: Tangle) -> Text {

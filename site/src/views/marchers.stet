@@ -3,6 +3,7 @@ import ../art/cast { figures_of, team_of }
 import ../art/geometry { Point, faces_left, head_at_time, path_along, point_along }
 import ../rules/moves { Stance, stance_of }
 import ../rules/parade { Act, Cell }
+import ../state/advice
 import ../state/clock
 import ../state/controls
 import ../state/game
@@ -12,7 +13,7 @@ import ../state/preview
 pub view Carpets() {
   for number, parade in game.level.town.parades key number {
     for index, group in parade.groups key index {
-      if preview.is_pointed_at(number, index) {
+      if preview.is_pointed_at(number, index) or advice.suggests_pausing(number, index) {
         <path class="halo" d={outline(parade.route, group.act, drawn_head(number, index))}/>
       }
       <path

@@ -2,6 +2,7 @@
 import icons { Icon }
 import ../art/cast { team_of }
 import ../rules/parade { Pause }
+import ../state/advice
 import ../state/clock
 import ../state/game
 import ./portrait { Portrait }
@@ -52,7 +53,10 @@ view Ticket(index: Int, pause: Pause) {
   act = game.level.town.act_of(pause.parade, pause.group)
   name = "{act.title}, beat {pause.beat}"
 
-  <li class="ticket team-{team_of(pause.parade).name}">
+  <li
+    class="ticket team-{team_of(pause.parade).name}"
+    class.hinted={advice.hint == some(:take_back(index))}
+  >
     <button class="plain name" on.click={clock.seek(pause.beat)}>
       <Portrait act={act}/>{name}
     </button>

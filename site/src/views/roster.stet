@@ -1,6 +1,7 @@
 // Each parade's tempo, and a button for each of its groups, from the front.
 import ../art/cast { team_of }
 import ../rules/parade { Parade }
+import ../state/advice
 import ../state/clock
 import ../state/controls
 import ../state/game
@@ -24,6 +25,7 @@ pub view Roster() {
             class="plain"
             aria-label="Pause {group.act.name_in_sentence()}"
             class.pointed={preview.is_pointed_at(number, index)}
+            class.hinted={advice.suggests_pausing(number, index)}
             on.pointerenter={if not event.touch { preview.point_at(number, index) }}
             on.pointerleave={preview.look_away()}
             // A button hears the end of the Tab that reaches it, but nothing from a finger.

@@ -1,0 +1,32 @@
+import ./levels { levels }
+import ./moves { next_step }
+import ./samples { pause }
+import ./show { Show }
+
+test "a hint names the pause that's at fault, even if it isn't the latest" {
+  expect hint_for(levels[0], []) == :give(pause(1, 1, 2))
+  expect hint_for(levels[0], [pause(1, 1, 6)]) is none
+  expect hint_for(levels[0], [pause(0, 2, 1), pause(1, 1, 6)]) == :take_back(0)
+}
+
+// A hint is followed as on the page, by picking its group on the beat before.
+test "hints lead to three stars from any plan" (pick: u8, picks: List<(u8, u8, u8)>) {
+  set_time_limit(120s)
+  level = levels[Int(pick) % levels.size]
+  var plan =
+    level.plan_of(picks.map(((number, group, beat)) => pause(number % 3, group % 5, beat % 13)))
+  for _ in 0..level.allowance() + level.par {
+    hint = hint_for(level, plan.pauses) else break
+    match hint {
+      :take_back(index) => plan.remove(index)
+      :give(wanted) => {
+        track = Show(level.town, plan.pauses, plan.allowance).tracks[wanted.parade][wanted.group]
+        expect next_step(track, wanted.beat - 1) == wanted.beat
+        expect plan.add(wanted)
+      }
+    }
+  }
+
+  expect level.stars(plan.pauses.size, Show(level.town, plan.pauses, plan.allowance).tangles.size)
+    == 3
+}

@@ -1,0 +1,29 @@
+// The hint that the player has asked for.
+import ../rules/hints { Hint, hint_for }
+import ../rules/plan { Plan }
+import ./clock
+import ./game
+
+data Advice { level_index: Int, plan: Plan, hint: Hint }
+
+var latest: Advice? = none
+
+// A hint only holds for the puzzle and the plan that it was worked out for.
+pub live hint = if @latest is some(latest)
+    and latest.level_index == game.level_index
+    and latest.plan == game.plan {
+  some(latest.hint)
+} else {
+  none
+}
+
+// The playhead goes to where picking the group gives the pause that's meant.
+pub fn ask() {
+  found = hint_for(game.level, game.plan.pauses) else return
+  @latest = Advice { level_index: game.level_index, plan: game.plan, hint: found }
+  if found is :give(pause) { clock.seek(pause.beat - 1) }
+}
+
+pub fn suggests_pausing(parade: Int, group: Int) -> Bool {
+  @hint is some(:give(pause)) and pause.parade == parade and pause.group == group
+}
