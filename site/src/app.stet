@@ -1,14 +1,13 @@
-import icons { Icon }
 import widgets/toasts
 import widgets/tooltips
 import ./art/figures { FigureDrawings }
 import ./art/scenery { SceneryDrawings }
-import ./state/advice
 import ./state/game
+import ./state/speaker
 import ./views/commentary { Commentary }
 import ./views/confetti { Confetti }
+import ./views/masthead { Masthead }
 import ./views/pause_list { PauseList }
-import ./views/puzzle_picker { PuzzlePicker }
 import ./views/roster { Roster }
 import ./views/timeline { Timeline }
 import ./views/town_map { TownMap }
@@ -16,16 +15,10 @@ import ./views/transport { Transport }
 import ./views/verdict { Verdict }
 
 view Page() {
-  <div class="page">
+  <div class="page" role="presentation" on.click={speaker.wake()}>
     <FigureDrawings/>
     <SceneryDrawings/>
-    <header class="masthead">
-      <h1>"Parades " <i>"at the"</i> " Crossroads"</h1>
-      <PuzzlePicker/>
-      <button class="ghost" disabled={game.stars == 3} on.click={advice.ask()}>
-        <Icon name={icons.lightbulb}/>"Hint"
-      </button>
-    </header>
+    <Masthead/>
     <main key={game.level_index}>
       <section class="stage" aria-label="Town">
         <TownMap/>

@@ -286,3 +286,11 @@ test "a hint points out a wrong pause, and goes once the plan changes" {
   tab.click("Hint")
   expect commentary_of(tab) == "Try pausing the cake on beat 2." and beat_of(tab) == 1
 }
+
+test "turning the sound off is remembered" {
+  tab = open_tab("/")
+  expect tab.attribute("Sound", "aria-pressed") == "true"
+  tab.click("Sound")
+  tab.reload()
+  expect tab.attribute("Sound", "aria-pressed") == "false"
+}

@@ -1,5 +1,7 @@
 // The beat that the player is looking at.
+import ../art/music { sounds_on }
 import ./game
+import ./speaker
 
 pub var beat = 0
 pub var is_playing = false
@@ -43,6 +45,7 @@ task play {
   while @beat < game.show.last_beat {
     await sleep(@beat_length)
     @beat += 1
+    speaker.play(sounds_on(game.level.town, game.show, @beat))
   }
 
   @is_playing = false
