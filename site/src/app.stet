@@ -2,10 +2,12 @@ import widgets/toasts
 import widgets/tooltips
 import ./art/figures { FigureDrawings }
 import ./art/scenery { SceneryDrawings }
+import ./state/commands
 import ./state/game
 import ./state/speaker
 import ./views/commentary { Commentary }
 import ./views/confetti { Confetti }
+import ./views/help { HelpDialog, Instructions }
 import ./views/masthead { Masthead }
 import ./views/pause_list { PauseList }
 import ./views/roster { Roster }
@@ -15,7 +17,12 @@ import ./views/transport { Transport }
 import ./views/verdict { Verdict }
 
 view Page() {
-  <div class="page" role="presentation" on.click={speaker.wake()}>
+  <div
+    class="page"
+    role="presentation"
+    on.click={speaker.wake()}
+    on.keydown={commands.press(event)}
+  >
     <FigureDrawings/>
     <SceneryDrawings/>
     <Masthead/>
@@ -32,8 +39,12 @@ view Page() {
         <Verdict/>
         <section class="panel" aria-label="Parades"><Roster/></section>
         <section class="panel" aria-label="Pauses"><PauseList/></section>
+        if game.level_index == 0 {
+          <section class="panel" aria-label="Instructions"><Instructions/></section>
+        }
       </div>
     </main>
+    if commands.shows_help { <HelpDialog/> }
     <toasts.ToastList/>
     <tooltips.Tooltips/>
   </div>

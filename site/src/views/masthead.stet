@@ -1,5 +1,6 @@
 import icons { Icon }
 import ../state/advice
+import ../state/commands
 import ../state/game
 import ../state/speaker
 import ./puzzle_picker { PuzzlePicker }
@@ -19,6 +20,14 @@ pub view Masthead() {
       on.click={speaker.toggle()}
     >
       <Icon name={if speaker.is_on { icons.volume_2 } else { icons.volume_x }}/>
+    </button>
+    <button
+      class="ghost icon"
+      aria-label="How to play"
+      data-tip="How to play"
+      on.click={commands.set_help(true)}
+    >
+      <Icon name={icons.circle_question_mark}/>
     </button>
   </header>
 }

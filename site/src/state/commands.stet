@@ -1,0 +1,44 @@
+// The keyboard's shortcuts. The help lists them from here, so the two can't disagree.
+import widgets/shortcuts { Command }
+import ./advice
+import ./clock
+import ./game
+import ./speaker
+
+pub type Action = play | back | forward | start | next_tangle | hint | undo | redo | sound | help
+
+pub const commands: List<Command<Action>> = [
+  Command { id: :play, label: "Play or stop", keys: "p" },
+  Command { id: :back, label: "Previous beat", keys: "left" },
+  Command { id: :forward, label: "Next beat", keys: "right" },
+  Command { id: :start, label: "Back to the start", keys: "home" },
+  Command { id: :next_tangle, label: "Next tangle", keys: "t" },
+  Command { id: :hint, label: "Hint", keys: "h" },
+  Command { id: :undo, label: "Undo", keys: "mod+z" },
+  Command { id: :redo, label: "Redo", keys: "mod+shift+z" },
+  Command { id: :sound, label: "Sound on or off", keys: "m" },
+  Command { id: :help, label: "How to play", keys: "?" },
+]
+
+pub var shows_help = false
+var listener = shortcuts.Listener()
+
+pub fn set_help(is_shown: Bool) { @shows_help = is_shown }
+
+pub fn press(key: KeyEvent) {
+  chosen = @listener.press(key, commands) else return
+  match chosen {
+    :play => clock.toggle_playing()
+    :back => clock.seek(clock.beat - 1)
+    :forward => clock.seek(clock.beat + 1)
+    :start => clock.seek(0)
+    :next_tangle => clock.seek_next_tangle()
+    :hint => advice.ask()
+    :undo => game.undo_change()
+    :redo => game.redo_change()
+    :sound => speaker.toggle()
+    :help => set_help(true)
+  }
+
+  speaker.wake()
+}

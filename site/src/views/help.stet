@@ -1,0 +1,30 @@
+import widgets/dialog
+import widgets/shortcuts
+import ../state/commands
+
+// These are beside the first puzzle, as well as in the dialog.
+pub view Instructions() {
+  <ol>
+    <li>
+      <b>"Drag along the timeline"</b>
+      " to march the parades. Each tooth is one group’s time on a crossing, and each red cross is a tangle: a beat on which two groups share it."
+    </li>
+    <li>
+      <b>"Click a group"</b>
+      " to make it mark time in place of its next step. Those behind it wait too, but only if they run out of room."
+    </li>
+    <li><b>"Clear every tangle"</b> " with as few pauses as you can."</li>
+  </ol>
+}
+
+pub view HelpDialog() {
+  <dialog.Dialog aria-label="How to play" on.close={commands.set_help(false)}>
+    <h2>"How to play"</h2>
+    <Instructions/>
+    <p>
+      "Nobody ever catches up, so a pause makes a group late for every crossing that’s still ahead of it. When it pauses matters as much as who does."
+    </p>
+    <div class="keys"><shortcuts.Sheet commands={commands.commands}/></div>
+    <footer><button class="primary" on.click={commands.set_help(false)}>"Got it"</button></footer>
+  </dialog.Dialog>
+}
