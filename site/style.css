@@ -15,8 +15,8 @@
   --outline: #2b2440;
   --grass: light-dark(#d3e3b2, #2c4048);
   --curb: light-dark(#bccb9a, #22323b);
-  --paving: light-dark(#fdf8ec, #77738f);
-  --zebra: light-dark(#d9ccb0, #aaa6c0);
+  --paving: light-dark(#fdf8ec, #a9a5be);
+  --zebra: light-dark(#d9ccb0, #e4e1f0);
 }
 
 .team-blue { --team: #3a78e0; }
@@ -111,4 +111,59 @@ body { background: var(--paper); }
 
 @keyframes beckon {
   to { outline-offset: 3px; }
+}
+
+/* On a narrow or a low screen, the parts go in one column, and the page scrolls. */
+@media (max-width: 900px), (max-height: 520px) {
+  .page {
+    grid-template-columns: minmax(0, 1fr);
+    gap: 6px;
+    height: auto;
+    min-height: 0;
+    padding: 8px;
+  }
+
+  .page > main {
+    display: flex;
+    flex-direction: column;
+    gap: 6px;
+  }
+
+  .stage {
+    width: 100%;
+    max-height: 75dvh;
+    aspect-ratio: 21 / 11.4;
+  }
+
+  .clipboard { display: contents; }
+  .verdict { order: -1; }
+  .panel { padding: 8px; }
+}
+
+@media (max-width: 680px) {
+  .masthead {
+    flex-wrap: wrap;
+    gap: 2px;
+  }
+
+  .masthead h1 {
+    width: 100%;
+    font-size: 1.3rem;
+    text-align: center;
+  }
+
+  .masthead h1 + button { flex: 1 1 0; }
+
+  .deck-top {
+    flex-direction: column;
+    gap: 4px;
+    margin-bottom: 2px;
+  }
+
+  /* There's always room for two lines, so that the timeline doesn't jump under a finger. */
+  .commentary {
+    min-height: 2.4em;
+    font-size: 0.82rem;
+    text-align: center;
+  }
 }

@@ -1,4 +1,4 @@
-import test_tabs { css, open_tab, role, wait }
+import test_tabs { css, open_blank_tab, open_tab, role, wait }
 import ./helpers {
   beat_of, commentary_of, labels_of, open_puzzle, scrub, squares_of, tickets_of, verdict_of,
 }
@@ -331,4 +331,24 @@ test "the help opens and closes, and keeps its keys from the game" {
   tab.press("t")
   tab.click("Got it")
   expect tab.count(role(:dialog)) == 0 and beat_of(tab) == 0
+}
+
+test "the fullest puzzles fit a phone, and a finger can scrub and pause" {
+  tab = open_blank_tab()
+  tab.add_touch_screen()
+  tab.resize(360, 740)
+  tab.visit("/")
+  for number in [6, 10, 12] {
+    open_puzzle(tab, number)
+    expect not tab.overflows_horizontally(css("html"))
+  }
+
+  open_puzzle(tab, 1)
+  width = tab.bounding_box(css(".track")).width
+  tab.finger_down(css(".track"), width * 0.5 / 18.0, 50.0)
+  tab.finger_move(css(".track"), width * 6.5 / 18.0, 50.0)
+  tab.finger_up()
+  tab.tap("Pause the whale")
+  expect tickets_of(tab) == ["Whale, beat 8"]
+  expect tab.count(css(".ghost-tooth")) == 0
 }

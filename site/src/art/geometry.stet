@@ -7,8 +7,11 @@ pub const square = 40
 
 pub const frame = "0 0 {town_width * square} {town_height * square}"
 
-// The streets and the scenery go this many squares beyond the town, to fill a frame of any shape.
-pub const outskirts = 7
+// The scenery goes this many squares beyond the town, to fill a frame that's wider or taller.
+pub const outskirts = 9
+
+// The streets go much further, so that their ends are never seen.
+const horizon = 50
 
 pub data Point { x: F64, y: F64 }
 
@@ -53,7 +56,7 @@ pub fn path_along(route: [Cell], from: F64, to: F64) -> Text {
 }
 
 pub fn street_along(route: [Cell]) -> Text {
-  path_along(route, F64(-outskirts), F64(route.size + outskirts))
+  path_along(route, F64(-horizon), F64(route.size + horizon))
 }
 
 // An SVG path with an arrowhead on each square, which shows the way and makes gaps easy to count.

@@ -12,6 +12,7 @@ p,
   line-height: 1.4;
 }
 
+p { margin: 10px 0 0; }
 li { margin: 0; }
 li::marker { font-weight: 700; }
 

@@ -22,7 +22,7 @@ pub view HelpDialog() {
     <h2>"How to play"</h2>
     <Instructions/>
     <p>
-      "Nobody ever catches up, so a pause makes a group late for every crossing that’s still ahead of it. When it pauses matters as much as who does."
+      "Nobody ever hurries, so a group that misses a step is late for every crossing that’s still ahead of it. On the map, a pause sign is a group that’s marking time, and three dots are one that’s held up."
     </p>
     <div class="keys"><shortcuts.Sheet commands={commands.commands}/></div>
     <footer><button class="primary" on.click={commands.set_help(false)}>"Got it"</button></footer>

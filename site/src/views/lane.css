@@ -93,3 +93,9 @@
 @keyframes appear {
   from { scale: 0; }
 }
+
+@media (max-width: 680px) {
+  .tooth { border-inline-width: 0.5px; }
+  .tangle { box-shadow: none; }
+  .tangle::after { width: clamp(8px, 100%, 16px); }
+}

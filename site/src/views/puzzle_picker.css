@@ -52,6 +52,7 @@ p {
 .puzzle[aria-current] { box-shadow: inset 0 0 0 2px var(--primary); }
 
 .facts {
+  flex-wrap: wrap;
   display: flex;
   align-items: center;
   justify-content: space-between;

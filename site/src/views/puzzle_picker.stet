@@ -47,7 +47,7 @@ pub view PuzzlePicker() {
             <b>"{index + 1}. {level.name}"</b>
             <span class="facts">
               <small>
-                "Tempos {level.town.parades.map(it => Int(it.tempo)).sorted().map(it => "{it}").join(" : ")}"
+                "Tempos {level.town.parades.map(it => Int(it.tempo)).sorted().map(it => "{it}").join(":")}"
               </small>
               <Stars count={game.best_stars(level)}/>
             </span>

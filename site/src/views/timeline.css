@@ -103,3 +103,19 @@ input:focus-visible ~ .playhead b {
   outline: 3px solid var(--ring);
   outline-offset: 2px;
 }
+
+@media (max-width: 680px) {
+  .timeline {
+    --lane-height: clamp(36px, 130px / var(--lanes), 60px);
+    --lane-gap: 4px;
+    gap: 5px;
+  }
+
+  .letters b {
+    width: 18px;
+    height: 18px;
+    font-size: 11px;
+  }
+
+  .ruler span { font-size: 10px; }
+}

@@ -30,7 +30,7 @@ path {
 }
 
 .arrows {
-  stroke: var(--team);
+  stroke: color-mix(in oklab, var(--team), light-dark(var(--team), #403850));
   stroke-width: 2;
   stroke-linecap: round;
   opacity: 0.55;

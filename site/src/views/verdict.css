@@ -3,7 +3,7 @@
   align-items: center;
   justify-content: space-between;
   gap: 8px;
-  padding: 10px 14px;
+  padding: 8px 14px;
   border-radius: 16px;
   background: light-dark(#fde3df, #47213a);
   transition: background 0.3s;
