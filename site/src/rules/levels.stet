@@ -87,11 +87,11 @@ pub const levels: List<Level> = [
     tip: "One route loops, so its front can run into its own tail.",
     par: 3,
     town: Town([
-      book(tempo: 3, corners: [(1, 10), (1, 3), (7, 3), (7, 7), (3, 7), (3, 0)], lineup: [
-        (:major, 6), (:cake, 3), (:castle, 1),
+      book(tempo: 2, corners: [(0, 1), (13, 1), (13, 7), (9, 7), (9, 5), (20, 5)], lineup: [
+        (:major, 14), (:brass, 12), (:dragon, 7), (:cake, 1), (:castle, -1),
       ]),
-      book(tempo: 2, corners: [(19, 0), (19, 9), (13, 9), (13, 5), (5, 5), (5, 10)], lineup: [
-        (:brass, 21), (:drummers, 17), (:train, 15), (:dragon, 9), (:balloon, 2),
+      book(tempo: 3, corners: [(0, 5), (5, 5), (5, 9), (17, 9), (17, 0)], lineup: [
+        (:drummers, 16), (:balloon, 10), (:train, 5),
       ]),
     ]),
   },

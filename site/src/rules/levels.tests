@@ -13,6 +13,11 @@ test "par is the fewest pauses that clear each puzzle" {
   expect Show(level.town, pauses, level.allowance()).tangles.is_empty()
 }
 
+test "every crossing starts with a tangle, so none is only for show" {
+  town = levels[each(0..levels.size)].town
+  expect Set.of(Show(town, [], 0).tangles.map(it => it.crossing)).size == town.crossings.size
+}
+
 test "each puzzle has two or three parades, each at its own tempo" {
   parades = levels[each(0..levels.size)].town.parades
   expect 2 <= parades.size <= 3
