@@ -43,7 +43,7 @@ pub view PauseList() {
     for index, pause in game.plan.pauses key index { <Ticket index={index} pause={pause}/> }
     for index in game.plan.pauses.size..game.plan.allowance {
       <li class="blank" class.extra={index >= game.level.par} aria-hidden="true">
-        if index >= game.level.par { "spare, costs a star" }
+        if index < game.level.par { "pause {index + 1}" } else { "spare, costs a star" }
       </li>
     }
   </ol>
