@@ -35,7 +35,7 @@ pub fn verdict_of(tab: BrowserTab) -> Text { tab.texts(css(".verdict h2")).join(
 
 pub fn tickets_of(tab: BrowserTab) -> List<Text> { tab.texts(css(".ticket .name")) }
 
-pub fn open_puzzle(tab: BrowserTab, number: Int) {
+pub fn choose_puzzle(tab: BrowserTab, number: Int) {
   tab.click("Choose a puzzle")
   tab.click(css(".puzzle:nth-child({number})"))
 }

@@ -1,0 +1,33 @@
+import test_tabs { css, open_tab, role }
+import ../helpers { beat_of, commentary_of, scrub }
+
+with test_tabs
+
+test "hints alone win every star" {
+  set_time_limit(240s)
+  tab = open_tab("/")
+  for number, par in [1, 2, 3, 2, 3, 3, 3, 4, 4, 5, 5, 5] {
+    if number > 0 { tab.click("Next puzzle") }
+    for _ in 0..par {
+      tab.click("Hint")
+      tab.click(css(".hinted"))
+    }
+
+    expect tab.is_visible(role(:img, "3 of 3 stars")) and tab.is_disabled("Hint")
+  }
+
+  expect tab.is_visible("Every star is yours!")
+}
+
+test "a hint points out a wrong pause, and goes once the plan changes" {
+  tab = open_tab("/")
+  tab.click("Pause the whale")
+  tab.click("Hint")
+  expect commentary_of(tab) == "Try taking back the pause for the whale on beat 2."
+  expect tab.texts(css(".hinted .name")) == ["Whale, beat 2"]
+  tab.click("Take back: Whale, beat 2")
+  expect tab.count(css(".hinted")) == 0
+  scrub(tab, 12)
+  tab.click("Hint")
+  expect commentary_of(tab) == "Try pausing the cake on beat 2." and beat_of(tab) == 1
+}

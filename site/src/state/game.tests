@@ -1,0 +1,59 @@
+import test_tabs { open_tab, wait }
+import ../helpers { beat_of, labels_of, choose_puzzle, tickets_of, verdict_of }
+
+with test_tabs
+
+test "Next opens a fresh puzzle, stopped at its start, with nothing to undo" {
+  tab = open_tab("/")
+  tab.click("Pause the cake")
+  wait(1s)
+  tab.click("Next puzzle")
+  wait(1s)
+  expect tab.is_visible("Market Day") and beat_of(tab) == 0
+  expect tickets_of(tab).is_empty() and tab.is_disabled("Undo") and tab.is_visible("0 of 4")
+}
+
+test "each puzzle's pauses and best stars outlast a reload" {
+  tab = open_tab("/")
+  tab.click("Pause the cake")
+  tab.click("Pause the ducks")
+  choose_puzzle(tab, 2)
+  tab.click("Pause the rocket")
+  tab.click("Pause the flags")
+  tab.click("Undo")
+  tab.reload()
+  expect tickets_of(tab) == ["Rocket, beat 2"]
+
+  tab.click("Choose a puzzle")
+  expect tab.is_visible("3 of 36 stars")
+  expect labels_of(tab, ".puzzle")[..2] == ["Opening Day, 3 of 3 stars", "Market Day, 0 of 3 stars"]
+  tab.click("Opening Day, 3 of 3 stars")
+  expect tickets_of(tab) == ["Cake, beat 2", "Ducks, beat 1"]
+}
+
+test "two tabs keep each other's stars" {
+  (first, second) = (open_tab("/"), open_tab("/"))
+  first.click("Pause the cake")
+  second.click("Pause the ducks")
+  choose_puzzle(first, 2)
+  first.click("Pause the big band")
+  second.click("Undo")
+  first.click("Pause the elephant")
+  second.click("Choose a puzzle")
+  expect second.is_visible("6 of 36 stars")
+}
+
+test "damaged progress doesn't stop the page" {
+  tab = open_tab("/")
+  pauses = `[{"parade":7,"group":0,"beat":2},{"parade":1,"group":1,"beat":2}]`
+  tab.store(
+    :local,
+    "parades",
+    `{"open_puzzle":"Gone","records":{"Opening Day":{"pauses":` + pauses + "}}}",
+  )
+  tab.reload()
+  expect tickets_of(tab) == ["Cake, beat 2"]
+  tab.store(:local, "parades", "not JSON")
+  tab.reload()
+  expect tickets_of(tab).is_empty() and verdict_of(tab) == "1 tangle"
+}

@@ -1,0 +1,28 @@
+import test_tabs { css, open_tab }
+import ../helpers { commentary_of, tickets_of }
+
+with test_tabs
+
+test "pointing at a group says who it would hold up, and outlines where the teeth would go" {
+  tab = open_tab("/")
+  tab.hover("Pause the whale")
+  expect commentary_of(tab) == "Pausing the whale on beat 2 would hold up nobody else."
+  expect tab.count(css(".ghost-tooth")) == 1 and tickets_of(tab).is_empty()
+
+  // Beats 6 and 7 of 18 start a third of the way along, and take up a ninth.
+  beats_6_and_7 = "[style*='left: 33.33'][style*='width: 11.11']"
+  expect tab.count(css(".ghost-tooth{beats_6_and_7}")) == 1
+  tab.click("Pause the whale")
+  expect tab.count(css(".tooth.pointed{beats_6_and_7}")) == 1
+  expect commentary_of(tab) == "Pausing the whale on beat 4 would hold up the cake."
+  expect tab.count(css(".ghost-tooth")) == 2
+
+  tab.hover(css("h1"))
+  expect tab.count(css(".ghost-tooth, .pointed, .halo")) == 0
+}
+
+test "the commentary names the groups in a tangle" {
+  tab = open_tab("/")
+  tab.click("Next tangle")
+  expect commentary_of(tab) == "At A, the brass band and the cake are tangled."
+}
