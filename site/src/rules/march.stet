@@ -36,7 +36,6 @@ pub fn march(parade: Parade, number: Int, pauses: [Pause], last_beat: Size) -> L
 
   var tracks = List<List<Int>>()
   for group in 0..parade.groups.size {
-    invariant tracks.size == group
     invariant every ahead, done in tracks {
       done.size == last_beat + 1 and is_track(done, parade, number, pauses, ahead)
     }

@@ -47,8 +47,6 @@ pub proof fn costs_one_step_at_most(
     costs_one_step_at_most(parade, number, pauses, extra, group, beat - 1)
     if group > 0 {
       costs_one_step_at_most(parade, number, pauses, extra, group - 1, beat)
-      keeps_order(parade, number, pauses, group, beat - 1)
-      keeps_order(parade, number, pauses + [extra], group, beat - 1)
     }
   }
 }
@@ -81,7 +79,6 @@ pub proof fn delays_only_when_out_of_room(
     delays_only_when_out_of_room(parade, number, pauses, extra, group, beat - 1)
     if group > 0 {
       costs_one_step_at_most(parade, number, pauses, extra, group - 1, beat)
-      keeps_order(parade, number, pauses + [extra], group, beat)
     }
   }
 }
@@ -130,6 +127,5 @@ pub proof fn keeps_going(parade: Parade, number: Int, pauses: [Pause], group: In
     earlier = pauses[..pauses.size - 1]
     keeps_going(parade, number, earlier, group, beat)
     costs_one_step_at_most(parade, number, earlier, pauses[pauses.size - 1], group, beat)
-    prove earlier + [pauses[pauses.size - 1]] == pauses
   }
 }

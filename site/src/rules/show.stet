@@ -25,11 +25,7 @@ pub fn Show.new(town: Town, pauses: [Pause], most_pauses: Size) -> Show {
 
   last_beat = town.last_beat(most_pauses)
   var tracks = List<List<List<Int>>>()
-  for number, parade in town.parades {
-    invariant tracks.size == number and are_tracks(tracks, town, pauses, last_beat)
-
-    tracks.push(march(parade, number, pauses, last_beat))
-  }
+  for number, parade in town.parades { tracks.push(march(parade, number, pauses, last_beat)) }
 
   tangles = find_tangles(town, pauses, tracks, last_beat)
   prove every tangle: Tangle {

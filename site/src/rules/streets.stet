@@ -45,11 +45,6 @@ pub fn find_crossings(parades: [Parade]) -> List<Crossing> {
   spots = all_spots(parades)
   var crossings = List<Crossing>()
   for i, first in spots {
-    invariant every found: Crossing {
-      crossings.has(found)
-        == (is_crossing(parades, found.first, found.second) and spots[..i].has(found.first))
-    }
-
     for j, second in spots {
       invariant every found: Crossing {
         crossings.has(found)
@@ -73,10 +68,6 @@ fn all_spots(parades: [Parade]) -> List<Spot> {
 
   var spots = List<Spot>()
   for parade in 0..parades.size {
-    invariant every spot: Spot {
-      spots.has(spot) == (is_on_route(parades, spot) and spot.parade < parade)
-    }
-
     for position in 0..parades[parade].route.size {
       invariant every spot: Spot {
         spots.has(spot)

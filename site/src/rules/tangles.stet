@@ -42,10 +42,6 @@ pub fn find_tangles(
 
   var tangles = List<Tangle>()
   for beat in 0..last_beat + 1 {
-    invariant every tangle: Tangle {
-      tangles.has(tangle) == (is_tangle(town, pauses, tangle) and tangle.beat < beat)
-    }
-
     for index, crossing in town.crossings {
       invariant every tangle: Tangle {
         tangles.has(tangle)
@@ -78,8 +74,6 @@ fn group_on(
 
   parade = town.parades[spot.parade]
   for group, track in tracks[spot.parade] {
-    invariant every ahead in 0..group { not stands_on(town, pauses, spot, ahead, beat) }
-
     if track[beat] - parade.groups[group].act.length < spot.position <= track[beat] {
       prove every behind in group + 1..parade.groups.size {
         not stands_on(town, pauses, spot, behind, beat)

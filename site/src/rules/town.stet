@@ -55,11 +55,7 @@ fn Town.clearing_beat(self, spot: Spot, most_pauses: Size) -> Size {
 
   parade = @parades[spot.parade]
   var last: Size = 0
-  for at, group in parade.groups {
-    invariant every done in parade.groups[..at] {
-      done.start + last / parade.tempo - most_pauses >= spot.position + done.act.length
-    }
-
+  for group in parade.groups {
     steps = spot.position + group.act.length - group.start + most_pauses
     last = max(last, steps * parade.tempo)
   }
