@@ -37,6 +37,10 @@ test "the roster gives each parade's tempo and groups" {
   expect tab.texts(css(".parade small")) == ["steps on every beat", "steps every 2 beats"]
   expect tab.texts(css(".team-gold .groups button")) == ["Whale", "Cake"]
   expect tab.is_visible("Three stars for 1 pause.")
+  for lit in [0, 1] {
+    tab.click("Next beat")
+    expect tab.count(css(".team-gold .metronome .lit:first-child")) == lit
+  }
 }
 
 test "random clicking never breaks the page" {

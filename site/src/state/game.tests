@@ -31,6 +31,13 @@ test "each puzzle's pauses and best stars outlast a reload" {
   expect tickets_of(tab) == ["Cake, beat 2", "Ducks, beat 1"]
 }
 
+test "a pause that's redone is saved" {
+  tab = open_tab("/")
+  for button in ["Pause the whale", "Undo", "Redo"] { tab.click(button) }
+  tab.reload()
+  expect tickets_of(tab) == ["Whale, beat 2"]
+}
+
 test "two tabs keep each other's stars" {
   (first, second) = (open_tab("/"), open_tab("/"))
   first.click("Pause the cake")

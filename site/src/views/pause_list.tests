@@ -11,6 +11,7 @@ test "a pause can be moved, until it's too late to help" {
   expect tickets_of(tab) == ["Cake, beat 8"] and verdict_of(tab) == "All clear!"
   tab.click("Later: Cake, beat 8")
   expect verdict_of(tab) == "1 tangle"
+  expect tab.count(css(".flag.team-gold[style*='left: 55.55']")) == 1  // That is 10 beats of 18.
   tab.click("Cake, beat 10")
   expect beat_of(tab) == 10
   tab.click("Earlier: Cake, beat 10")
@@ -26,6 +27,7 @@ test "taking back, clearing, undoing and redoing" {
   expect tickets_of(tab) == ["Cake, beat 2", "Ducks, beat 2"]
   expect tab.is_visible(role(:img, "2 of 3 stars"))
     and tab.is_visible("It can be done with just 1.")
+  expect tab.count(css(".verdict .won")) == 2
   tab.click("Clear all pauses")
   expect tickets_of(tab).is_empty() and verdict_of(tab) == "1 tangle"
   tab.click("Undo")

@@ -8,6 +8,7 @@ test "scrubbing moves each parade at its own tempo" {
   expect squares_of(tab, "brass", 2) == [(6, 7), (5, 7)]
   expect squares_of(tab, "cake", 1) == [(13, 3)]
   scrub(tab, 5)
+  expect tab.count(css(".carpet.team-blue[d='M420.0 300.0L460.0 300.0']")) == 1
   expect squares_of(tab, "brass", 2) == [(11, 7), (10, 7)]
   expect squares_of(tab, "cake", 1) == [(13, 5)]
 }
