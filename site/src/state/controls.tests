@@ -33,8 +33,8 @@ test "a group behind is held up only once its gap has closed" {
   expect labels_of(tab, ".comb:not(.upper) > .tooth")
     == ["Whale, from beat 8 to 9", "Cake, from beat 10 to 11"]
   expect tab.texts(css("[data-act=whale] .bubble")) == ["2"]
-  expect tab.count(css(".team-blue .bubble")) == 0
   scrub(tab, 4)
+  expect tab.count(css(".team-blue .bubble")) == 0
   expect tab.count(css("[data-act=cake] .bubble.held")) == 1
   expect squares_of(tab, "whale", 1) == [(13, 5)] and squares_of(tab, "cake", 1) == [(13, 4)]
 }
