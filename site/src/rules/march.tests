@@ -31,6 +31,13 @@ test "a pause opens a gap ahead of the group, which never closes again" {
   expect march(sample(1), 0, [pause(1, 1)], 3) == [[9, 10, 11, 12], [8, 8, 9, 10], [5, 6, 7, 8]]
 }
 
+test "a group that has opened a gap soaks up one pause ahead of it, and not two" {
+  own = pause(1, 2)
+  expect march(sample(1), 0, [own], 6)[1] == [8, 9, 9, 10, 11, 12, 13]
+  expect march(sample(1), 0, [own, pause(0, 4)], 6)[1] == [8, 9, 9, 10, 11, 12, 13]
+  expect march(sample(1), 0, [own, pause(0, 4), pause(0, 6)], 6)[1] == [8, 9, 9, 10, 11, 12, 12]
+}
+
 test "a pause for another parade, or off the beat, does nothing" {
   plain = march(sample(2), 0, [], 6)
   expect march(sample(2), 0, [Pause { parade: 1, group: 0, beat: 2 }], 6) == plain

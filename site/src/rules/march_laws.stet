@@ -58,7 +58,58 @@ spec fn is_closed_up(parade: Parade, number: Int, pauses: [Pause], group: Int, b
       == head_at(parade, number, pauses, group - 1, beat) - parade.groups[group - 1].act.length
 }
 
-// A group that wasn't told to pause only starts to fall behind when it has run out of room.
+// How far one more pause has put a group behind where it would have been.
+spec fn setback(
+  parade: Parade,
+  number: Int,
+  pauses: [Pause],
+  extra: Pause,
+  group: Int,
+  beat: Int,
+) -> Int {
+  head_at(parade, number, pauses, group, beat)
+    - head_at(parade, number, pauses + [extra], group, beat)
+}
+
+// A pause takes away the step that its group would have taken on that beat.
+pub proof fn takes_the_step(parade: Parade, pauses: [Pause], extra: Pause) {
+  spec step = head_at(parade, extra.parade, pauses, extra.group, extra.beat)
+    - head_at(parade, extra.parade, pauses, extra.group, extra.beat - 1)
+  claim setback(parade, extra.parade, pauses, extra, extra.group, extra.beat) == step
+
+  costs_one_step_at_most(parade, extra.parade, pauses, extra, extra.group, extra.beat - 1)
+}
+
+// That step aside, a group only falls behind on a beat when it has run out of room, because the
+// group ahead has been set back. What the gap between them was on other beats doesn't matter.
+pub proof fn falls_behind_only_when_out_of_room(
+  parade: Parade,
+  number: Int,
+  pauses: [Pause],
+  extra: Pause,
+  group: Int,
+  beat: Int,
+) {
+  spec falls_behind = setback(parade, number, pauses, extra, group, beat)
+    > setback(parade, number, pauses, extra, group, beat - 1)
+  spec is_told_to = extra.parade == number and extra.group == group and extra.beat == beat
+  claim if falls_behind and not is_told_to {
+    extra.parade == number
+      and group > extra.group
+      and is_closed_up(parade, number, pauses + [extra], group, beat)
+      and setback(parade, number, pauses, extra, group - 1, beat) == 1
+  }
+
+  costs_one_step_at_most(parade, number, pauses, extra, group, beat)
+  costs_one_step_at_most(parade, number, pauses, extra, group, beat - 1)
+  if group > 0 {
+    costs_one_step_at_most(parade, number, pauses, extra, group - 1, beat)
+    if group < parade.groups.size { keeps_order(parade, number, pauses + [extra], group, beat) }
+  }
+}
+
+// So another group that has had room ever since the pause is just where it would have been, even
+// if it was closed up before then.
 pub proof fn delays_only_when_out_of_room(
   parade: Parade,
   number: Int,
@@ -68,18 +119,16 @@ pub proof fn delays_only_when_out_of_room(
   beat: Int,
 ) {
   require 0 <= group < parade.groups.size and group != extra.group
-  require every earlier in 1..=beat {
-    not is_closed_up(parade, number, pauses + [extra], group, earlier)
+  require every since in max(extra.beat, 1)..=beat {
+    not is_closed_up(parade, number, pauses + [extra], group, since)
   }
 
-  claim head_at(parade, number, pauses + [extra], group, beat)
-    == head_at(parade, number, pauses, group, beat)
+  claim setback(parade, number, pauses, extra, group, beat) == 0
 
+  costs_one_step_at_most(parade, number, pauses, extra, group, beat)
   if beat > 0 {
     delays_only_when_out_of_room(parade, number, pauses, extra, group, beat - 1)
-    if group > 0 {
-      costs_one_step_at_most(parade, number, pauses, extra, group - 1, beat)
-    }
+    falls_behind_only_when_out_of_room(parade, number, pauses, extra, group, beat)
   }
 }
 
