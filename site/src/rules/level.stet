@@ -17,22 +17,54 @@ pub type Stars = Int where 0 <= it <= 3
 // `par` is the fewest pauses that clear every tangle.
 pub data Level { name: Text, tip: Text, par: Par, town: Town }
 
-pub fn Level.allowance(self) -> Size { @par + slack }
+pub fn Level.allowance(self) -> Size {
+  claim result == @par + 2
+
+  @par + slack
+}
 
 pub fn Level.stars(self, pauses: Size, tangled_beats: Size) -> Stars {
   claim (result > 0) == (tangled_beats == 0 and pauses <= @allowance())
   claim (result == 3) == (tangled_beats == 0 and pauses <= @par)
+  claim (result == 2) == (tangled_beats == 0 and pauses == @par + 1)
+  claim (result == 1) == (tangled_beats == 0 and pauses == @par + 2)
 
   if tangled_beats > 0 { return 0 }
   (3 - (pauses - @par)).clamp(0, 3)
 }
 
+// Whether a pause is for one of the puzzle's groups, on one of its parade's beats on the timeline.
+pub spec fn fits(town: Town, last_beat: Int, pause: Pause) -> Bool {
+  parade = town.parades.get(pause.parade) else return false
+  0 <= pause.group < parade.groups.size
+    and 1 <= pause.beat <= last_beat
+    and pause.beat % parade.tempo == 0
+}
+
 // Makes a plan of saved pauses. They could have been saved by another version, or by hand, so any
 // that this puzzle couldn't have been given are left out.
 pub fn Level.plan_of(self, pauses: [Pause]) -> Plan {
+  spec end = @town.last_beat(@allowance())
+  claim result.allowance == @allowance()
+
+  // Nothing is made up, and nothing that doesn't fit gets in.
+  claim every pause in result.pauses { pauses.has(pause) and fits(@town, end, pause) }
+
+  // A pause that fits is left out only for want of room.
+  claim every pause in pauses {
+    result.pauses.has(pause) or not fits(@town, end, pause) or result.pauses.size == @par + 2
+  }
+
+  // A plan of pauses that fit comes back just as it was saved.
+  spec is_plan = pauses.size <= @par + 2
+    and every at, pause in pauses { fits(@town, end, pause) and not pauses[..at].has(pause) }
+  claim if is_plan { result.pauses == pauses }
+
   last_beat = @town.last_beat(@allowance())
   var plan = Plan(@allowance())
-  for pause in pauses {
+  for at, pause in pauses {
+    invariant if is_plan { plan.pauses == pauses[..at] }
+
     parade = @town.parades.get(pause.parade) else continue
     is_on_timeline = parade.steps_on(pause.beat) and pause.beat <= last_beat
     if is_on_timeline and 0 <= pause.group < parade.groups.size { plan.add(pause) }

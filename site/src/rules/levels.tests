@@ -50,7 +50,7 @@ test "each route runs from edge to edge, and crossings are apart" {
 test "each pause over par costs a star, and a tangle costs them all" {
   level = levels[1]
   expect level.par == 2 and level.allowance() == 4
-  expect [2, 3, 4].map(pauses => level.stars(pauses, 0)) == [3, 2, 1]
+  expect [2, 3, 4, 5].map(pauses => level.stars(pauses, 0)) == [3, 2, 1, 0]
   expect level.stars(2, 1) == 0
 }
 

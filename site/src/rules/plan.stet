@@ -8,9 +8,17 @@ pub type Plan { pub readonly allowance: Size, pub readonly pauses: List<Pause> }
     every earlier in 0..later { @pauses[earlier] != @pauses[later] }
   }
 
-pub fn Plan.new(allowance: Size) -> Plan { Plan { allowance, pauses: [] } }
+pub fn Plan.new(allowance: Size) -> Plan {
+  claim result.allowance == allowance and result.pauses.is_empty()
 
-pub fn Plan.spare(self) -> Size { @allowance - @pauses.size }
+  Plan { allowance, pauses: [] }
+}
+
+pub fn Plan.spare(self) -> Size {
+  claim @pauses.size + result == @allowance
+
+  @allowance - @pauses.size
+}
 
 pub fn Plan.add(edit self, pause: Pause) -> ignorable Bool {
   claim result == (old @spare() > 0 and not old @pauses.has(pause))
