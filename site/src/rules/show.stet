@@ -1,7 +1,7 @@
 // The whole day's marching for one set of pauses, and the tangles in it.
 import ./march { march }
 import ./parade { Pause }
-import ./tangles { Tangle, are_tracks, find_tangles, is_tangle }
+import ./tangles { Tangle, are_in_order, are_tracks, find_tangles, is_tangle }
 import ./town { Town, stays_clear }
 
 // `tracks[parade][group][beat]` is the position of a group's head.
@@ -10,6 +10,8 @@ pub type Show {
   pub readonly tracks: List<List<List<Int>>>,
   pub readonly tangles: List<Tangle>,
 }
+  claim are_in_order(@tangles)
+  claim every tangle in @tangles { 0 <= tangle.beat <= @last_beat }
 
 // The show lasts as long for any number of pauses up to `most_pauses`, so that the timeline holds
 // still.

@@ -9,12 +9,24 @@ pub data Crossing { first: Spot, second: Spot }
 
 // Gives every square of a route that runs straight from each corner to the next.
 pub fn route_through(corners: [(Int, Int)]) -> List<Cell> {
+  claim every corner in corners { result.has(Cell { x: corner.0, y: corner.1 }) }
+
+  // No square is skipped, so one route can't jump over another without crossing it.
+  claim every at in 1..result.size {
+    (result[at].x - result[at - 1].x).abs() + (result[at].y - result[at - 1].y).abs() == 1
+  }
+
   var route = List<Cell>()
-  for (x, y) in corners {
+  for turn, (x, y) in corners {
+    invariant every done in corners[..turn] { route.has(Cell { x: done.0, y: done.1 }) }
+
     var at = route.last() else Cell { x, y }
     if route.is_empty() { route.push(at) }
     if at.x != x and at.y != y { panic("streets don't run diagonally") }
     while at.x != x or at.y != y {
+      invariant route.last() == at
+      invariant every done in corners[..turn] { route.has(Cell { x: done.0, y: done.1 }) }
+
       at = Cell { x: at.x + (x - at.x).clamp(-1, 1), y: at.y + (y - at.y).clamp(-1, 1) }
       route.push(at)
     }
@@ -37,10 +49,16 @@ pub spec fn is_crossing(parades: [Parade], first: Spot, second: Spot) -> Bool {
 
 pub fn cell_at(parades: [Parade], spot: Spot) -> Cell { parades[spot.parade].route[spot.position] }
 
+pub spec fn has_no_repeats(crossings: [Crossing]) -> Bool {
+  every at, crossing in crossings { not crossings[..at].has(crossing) }
+}
+
 pub fn find_crossings(parades: [Parade]) -> List<Crossing> {
   claim every crossing: Crossing {
     result.has(crossing) == is_crossing(parades, crossing.first, crossing.second)
   }
+
+  claim has_no_repeats(result)
 
   spots = all_spots(parades)
   var crossings = List<Crossing>()
@@ -65,6 +83,7 @@ pub fn find_crossings(parades: [Parade]) -> List<Crossing> {
 
 fn all_spots(parades: [Parade]) -> List<Spot> {
   claim every spot: Spot { result.has(spot) == is_on_route(parades, spot) }
+  claim every at, spot in result { not result[..at].has(spot) }
 
   var spots = List<Spot>()
   for parade in 0..parades.size {

@@ -28,7 +28,13 @@ pub spec fn are_tracks(
   }
 }
 
-// The tangles are in order of their beats.
+// The tangles go by beat and then by crossing, so none is counted twice.
+pub spec fn are_in_order(tangles: [Tangle]) -> Bool {
+  every later, b in tangles {
+    every a in tangles[..later] { (a.beat, a.crossing) < (b.beat, b.crossing) }
+  }
+}
+
 pub fn find_tangles(
   town: Town,
   pauses: [Pause],
@@ -39,6 +45,8 @@ pub fn find_tangles(
   claim every tangle: Tangle {
     result.has(tangle) == (is_tangle(town, pauses, tangle) and tangle.beat <= last_beat)
   }
+
+  claim are_in_order(result)
 
   var tangles = List<Tangle>()
   for beat in 0..last_beat + 1 {

@@ -2,14 +2,17 @@
 import ./march { head_at }
 import ./march_laws { keeps_going }
 import ./parade { Act, Parade, Pause }
-import ./streets { Crossing, Spot, find_crossings, is_crossing }
+import ./streets { Crossing, Spot, find_crossings, has_no_repeats, is_crossing }
 
 pub type Town { pub readonly parades: List<Parade>, pub readonly crossings: List<Crossing> }
   claim every crossing: Crossing {
     @crossings.has(crossing) == is_crossing(@parades, crossing.first, crossing.second)
   }
+  claim has_no_repeats(@crossings)
 
 pub fn Town.new(take parades: List<Parade>) -> Town {
+  claim result.parades == old parades
+
   crossings = find_crossings(parades)
   Town { parades, crossings }
 }
