@@ -2,7 +2,7 @@
 import ./march { march }
 import ./parade { Pause }
 import ./tangles { Tangle, are_in_order, are_tracks, find_tangles, is_tangle }
-import ./town { Town, stays_clear }
+import ./town { Town, empties, is_empty_after }
 
 // `tracks[parade][group][beat]` is the position of a group's head.
 pub type Show {
@@ -12,13 +12,27 @@ pub type Show {
 }
   claim are_in_order(@tangles)
   claim every tangle in @tangles { 0 <= tangle.beat <= @last_beat }
+  claim every of_parade in @tracks {
+    every track in of_parade { track.size == @last_beat + 1 and never_goes_back(track) }
+  }
+
+pub spec fn never_goes_back(track: [Int]) -> Bool {
+  every beat in 1..track.size { track[beat - 1] <= track[beat] }
+}
 
 // The show lasts as long for any number of pauses up to `most_pauses`, so that the timeline holds
 // still.
 pub fn Show.new(town: Town, pauses: [Pause], most_pauses: Size) -> Show {
   require pauses.size <= most_pauses
+  claim result.last_beat == town.last_beat(most_pauses)
   claim result.tracks.size == town.parades.size
     and are_tracks(result.tracks, town, pauses, result.last_beat)
+
+  // Nobody is on a crossing once the timeline is over.
+  claim every crossing in town.crossings {
+    is_empty_after(town, pauses, crossing.first, result.last_beat)
+      and is_empty_after(town, pauses, crossing.second, result.last_beat)
+  }
 
   // This covers every beat, and not just those on the timeline.
   claim every tangle: Tangle {
@@ -30,20 +44,12 @@ pub fn Show.new(town: Town, pauses: [Pause], most_pauses: Size) -> Show {
   for number, parade in town.parades { tracks.push(march(parade, number, pauses, last_beat)) }
 
   tangles = find_tangles(town, pauses, tracks, last_beat)
-  prove every tangle: Tangle {
-    tangle.beat <= last_beat or not is_tangle(town, pauses, tangle)
+  prove every crossing in town.crossings {
+    is_empty_after(town, pauses, crossing.first, last_beat)
+      and is_empty_after(town, pauses, crossing.second, last_beat)
   } by {
-    if 0 <= tangle.crossing < town.crossings.size and tangle.beat > last_beat {
-      stays_clear(
-        town,
-        pauses,
-        town.crossings[tangle.crossing].first,
-        most_pauses,
-        last_beat,
-        tangle.first,
-        tangle.beat,
-      )
-    }
+    empties(town, pauses, crossing.first, most_pauses, last_beat)
+    empties(town, pauses, crossing.second, most_pauses, last_beat)
   }
 
   Show { last_beat, tracks, tangles }

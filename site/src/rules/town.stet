@@ -75,7 +75,7 @@ pub spec fn is_clear_by(town: Town, spot: Spot, most_pauses: Int, beat: Int) -> 
   }
 }
 
-pub proof fn stays_clear(
+proof fn stays_clear(
   town: Town,
   pauses: [Pause],
   spot: Spot,
@@ -90,5 +90,29 @@ pub proof fn stays_clear(
 
   if 0 <= spot.parade < town.parades.size and 0 <= group < town.parades[spot.parade].groups.size {
     keeps_going(town.parades[spot.parade], spot.parade, pauses, group, beat)
+  }
+}
+
+pub spec fn is_empty_after(town: Town, pauses: [Pause], spot: Spot, last_beat: Int) -> Bool {
+  every beat: Int {
+    every group: Int {
+      beat <= last_beat or not stands_on(town, pauses, spot, group, beat)
+    }
+  }
+}
+
+pub proof fn empties(town: Town, pauses: [Pause], spot: Spot, most_pauses: Int, last_beat: Int) {
+  require is_clear_by(town, spot, most_pauses, last_beat)
+  require pauses.size <= most_pauses and last_beat >= 0
+  claim is_empty_after(town, pauses, spot, last_beat)
+
+  prove every beat: Int {
+    every group: Int {
+      beat <= last_beat or not stands_on(town, pauses, spot, group, beat)
+    }
+  } by {
+    if beat > last_beat {
+      stays_clear(town, pauses, spot, most_pauses, last_beat, group, beat)
+    }
   }
 }
