@@ -15,6 +15,10 @@ pub spec fn is_tangle(town: Town, pauses: [Pause], tangle: Tangle) -> Bool {
     and stands_on(town, pauses, crossing.second, tangle.second, tangle.beat)
 }
 
+pub spec fn clears(town: Town, pauses: [Pause]) -> Bool {
+  every tangle: Tangle { not is_tangle(town, pauses, tangle) }
+}
+
 pub spec fn are_tracks(
   tracks: [List<List<Int>>],
   town: Town,
