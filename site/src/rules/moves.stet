@@ -1,4 +1,6 @@
 // What it means to pick a group while looking at some beat.
+import ./march { head_at, is_track }
+import ./march_laws { moves_on_the_beat, takes_the_step }
 import ./parade { Parade, Pause }
 
 // Gives the first beat after `beat` on which a group moves. A pause goes there, so that it always
@@ -14,8 +16,31 @@ pub fn next_step(track: [Int], beat: Size) -> Int? {
   none
 }
 
+// So picking a group gives a new pause, on one of its parade's beats, which does cost it a step.
+pub proof fn picking_is_never_wasted(
+  parade: Parade,
+  pauses: [Pause],
+  track: List<Int>,
+  beat: Size,
+  pause: Pause,
+) {
+  require track.size <= Size.max_items()
+    and is_track(track, parade, pause.parade, pauses, pause.group)
+  require next_step(track, beat) == pause.beat
+  claim pause.beat % parade.tempo == 0 and not pauses.has(pause)
+  claim head_at(parade, pause.parade, pauses + [pause], pause.group, pause.beat)
+    == track[pause.beat] - 1
+
+  moves_on_the_beat(parade, pause.parade, pauses, pause.group, pause.beat)
+  takes_the_step(parade, pauses, pause)
+}
+
 // Lists the groups of a parade whose tracks differ between two shows.
 pub fn delayed_groups(before: [List<Int>], after: [List<Int>]) -> List<Int> {
+  claim every group: Int {
+    result.has(group) == (0 <= group < before.size and before[group] != after[group])
+  }
+
   List.filled_by(before.size, group => group).filter(group => before[group] != after[group])
 }
 
@@ -45,6 +70,12 @@ pub fn free_beat(
 ) -> Int? {
   claim if result is some(beat) {
     0 < beat <= last_beat and not pauses.has(Pause { ..pause, beat })
+  }
+
+  // The pause stays on its parade's beats, and goes the way that was asked.
+  claim if result is some(beat) {
+    (beat - pause.beat) % parade.tempo == 0
+      and if direction == :later { beat > pause.beat } else { beat < pause.beat }
   }
 
   stride = if direction == :later { Int(parade.tempo) } else { -Int(parade.tempo) }
