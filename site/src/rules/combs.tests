@@ -1,5 +1,5 @@
 import ./parade { Pause }
-import ./samples { Lineup, crossroads, pause, town_of }
+import ./samples { Lineup, crossroads, pause, pauses_of, town_of }
 import ./tangles { Tangle }
 
 test "a pause before the crossing moves a tooth, and a pause on it widens the tooth" {
@@ -14,10 +14,11 @@ test "a pause before the crossing moves a tooth, and a pause on it widens the to
 test "teeth overlap on just the beats that are tangles" (
   first: Lineup,
   second: Lineup,
+  third: Lineup?,
   picks: List<(u8, u8, u8)>,
 ) {
-  town = town_of(first, second)
-  pauses = picks.map(((number, group, beat)) => pause(number % 2, group % 3, beat % 24))
+  town = town_of(first, second, third)
+  pauses = pauses_of(town, picks, 24)
   show = Show(town, pauses, pauses.size)
   var overlaps = List<Tangle>()
   for index, crossing in town.crossings {

@@ -1,3 +1,4 @@
+import ./board { clashes_in, play_out }
 import ./level { town_height, town_width }
 import ./parade { Cell }
 import ./samples { pause }
@@ -5,12 +6,15 @@ import ./show { Show }
 import ./solver { solve }
 import ./streets { cell_at }
 
+// The solver is proved to find the fewest, so this settles it for each puzzle.
 test "par is the fewest pauses that clear each puzzle" {
   set_time_limit(120s)
   level = levels[each(0..levels.size)]
   pauses = solve(level.town, [], level.par) else panic("{level.name} has no answer")
   expect pauses.size == level.par
   expect Show(level.town, pauses, level.allowance()).tangles.is_empty()
+  expect level.plan_of(pauses).pauses == pauses
+  expect clashes_in(play_out(level.town.parades, pauses, 200)).is_empty()
 }
 
 test "every crossing starts with a tangle, so none is only for show" {

@@ -1,5 +1,6 @@
-import ./samples { Lineup, crossroads, pause, town_of }
-import ./parade { Cell }
+import ./board { clashes_in, play_out }
+import ./samples { Lineup, crossroads, pause, pauses_of, town_of }
+import ./streets { cell_at }
 
 fn tangle(beat: Int, first: Int, second: Int) -> Tangle {
   Tangle { crossing: 0, beat, first, second }
@@ -25,39 +26,17 @@ test "the show lasts until the last tail is clear, even with every pause used" {
   expect Show(crossroads(), [], 5).last_beat == 14
 }
 
-// This plays the rules out on a board, a square at a time, and knows nothing of crossings.
-fn crowded_beats(town: Town, pauses: [Pause], last_beat: Int) -> List<Int> {
-  var heads = town.parades.map(parade => parade.groups.map(group => group.start))
-  var crowded = List<Int>()
-  for beat in 1..=last_beat {
-    var board = Set<Cell>()
-    for number, parade in town.parades {
-      var taken = Set<Int>()
-      for index, group in parade.groups {
-        edit head = heads[number][index]
-        wants_to_step = beat % parade.tempo == 0 and not pauses.has(pause(number, index, beat))
-        if wants_to_step and not taken.has(head + 1) { head += 1 }
-        for back in 0..group.act.length {
-          taken.add(head - back)
-          cell = parade.route.get(head - back) else continue
-          if board.has(cell) { crowded.push(beat) }
-          board.add(cell)
-        }
-      }
-    }
-  }
-
-  crowded
-}
-
 test "the tangles are those of a plain model" (
   first: Lineup,
   second: Lineup,
+  third: Lineup?,
   picks: List<(u8, u8, u8)>,
 ) {
-  town = town_of(first, second)
-  pauses = picks.map(((number, group, beat)) => pause(number % 2, group % 3, beat % 24))
+  town = town_of(first, second, third)
+  pauses = pauses_of(town, picks, 24)
   show = Show(town, pauses, pauses.size)
-  crowded = crowded_beats(town, pauses, show.last_beat + 20)
-  expect show.tangles.map(it => it.beat).filter(beat => beat > 0) == crowded
+  clashes = clashes_in(play_out(town.parades, pauses, show.last_beat + 20))
+  expect show.tangles.map(
+    it => (it.beat, cell_at(town.parades, town.crossings[it.crossing].first), it.first, it.second)
+  ) == clashes.map(it => (it.beat, it.cell, it.first.group, it.second.group))
 }

@@ -1,4 +1,4 @@
-import ./samples { Lineup, crossroads, pause, town_of }
+import ./samples { Lineup, crossroads, pause, pauses_of, town_of }
 import ./show { Show }
 
 test "it finds the one pause that's needed, and none if there are too few" {
@@ -33,11 +33,12 @@ fn can_clear(town: Town, pauses: [Pause], spare: Int) -> Bool {
 test "it agrees with trying every plan" (
   first: Lineup,
   second: Lineup,
+  third: Lineup?,
   picks: ((u8, u8, u8), (u8, u8, u8)),
 ) {
   set_time_limit(120s)
-  town = town_of(first, second)
-  kept = [picks.0, picks.1].map(((number, group, beat)) => pause(number % 2, group % 3, beat % 8))
+  town = town_of(first, second, third)
+  kept = pauses_of(town, [picks.0, picks.1], 8)
   if solve(town, kept, 2) is some(added) {
     expect added.size <= 2 and is_clear(town, kept + added)
     expect added.is_empty() or not can_clear(town, kept, added.size - 1)
