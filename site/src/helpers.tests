@@ -1,5 +1,8 @@
 // Ways for the page's tests to read it.
 import test_tabs { BrowserTab, css, wait }
+import ./rules/board { play_out }
+import ./rules/level { Level }
+import ./rules/parade { Pause }
 
 // Goes to a beat, and waits for the picture to catch up.
 pub fn scrub(tab: BrowserTab, beat: Int) {
@@ -41,3 +44,29 @@ pub fn choose_puzzle(tab: BrowserTab, number: Int) {
 }
 
 pub fn commentary_of(tab: BrowserTab) -> Text { tab.texts(css(".commentary")).join("") }
+
+// Uses up a puzzle's allowance, on groups of every parade and on beats all through the first half
+// of the show. It gives the pauses that this should come to on the plain board.
+pub fn scatter_pauses(tab: BrowserTab, level: Level) -> List<Pause> {
+  parades = level.town.parades
+  last_beat = last_beat_of(tab)
+  var pauses = List<Pause>()
+  for turn in 0..level.par + 2 {
+    parade = turn % parades.size
+    group = (turn / 2) % parades[parade].groups.size
+    now = turn * last_beat / (2 * level.par + 4)
+    tab.type("Beat", "{now}")
+    tab.click("Pause {parades[parade].groups[group].act.name_in_sentence()}")
+
+    pieces = play_out(parades, pauses, last_beat).map(board => board.filter(it => it.parade == parade and it.group == group))
+    beat = now + (pieces[now..].find_where(it => it != pieces[now]) else panic("no steps left"))
+    pauses.push(Pause { parade, group, beat })
+  }
+
+  tab.hover(css("h1"))
+  pauses
+}
+
+pub fn last_beat_of(tab: BrowserTab) -> Int {
+  tab.attribute("Beat", "max")?.to_int() else panic("the timeline has no end")
+}

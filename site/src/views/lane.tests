@@ -1,0 +1,107 @@
+import test_tabs { BrowserTab, css, open_tab }
+import ../helpers { choose_puzzle, labels_of, last_beat_of, scatter_pauses, verdict_of }
+import ../rules/board { Piece, clashes_in, play_out }
+import ../rules/level { Level }
+import ../rules/levels { levels }
+import ../rules/parade { Pause }
+import ../rules/streets { cell_at }
+
+with test_tabs
+
+fn lane(letter: Str) -> Text { "[aria-label='Crossing {letter}']" }
+
+test "a route that crosses itself has a lane, with its own parade on both sides" {
+  tab = open_tab("/")
+  choose_puzzle(tab, 7)
+  expect tab.count(css("{lane("A")} .comb.team-blue")) == 2
+  expect labels_of(tab, "{lane("A")} .tangle")
+    == ["Beat 36: Castle and Brass band tangle", "Beat 37: Castle and Brass band tangle"]
+}
+
+test "two crossings that are tangled on one beat each have a mark, and both are counted" {
+  tab = open_tab("/")
+  choose_puzzle(tab, 12)
+  expect labels_of(tab, "{lane("B")} .tangle")
+    == ["Beat 15: Drum major and Drummers tangle", "Beat 19: Balloon and Brass band tangle"]
+  expect labels_of(tab, "{lane("D")} .tangle")
+    == ["Beat 19: Whale and Drummers tangle", "Beat 20: Whale and Drummers tangle"]
+  expect verdict_of(tab) == "8 tangles"
+}
+
+// The first and last beats that each match is drawn over, as the browser has laid it out.
+fn spans_of(tab: BrowserTab, selector: Str) -> List<(Int, Int)> {
+  if tab.count(css(selector)) == 0 { return [] }
+  track = tab.bounding_box(css(".track"))
+  beat_width = track.width / F64(last_beat_of(tab) + 1)
+  tab.bounding_boxes(css(selector)).map(
+    box => (
+      beat_at(box.x - track.x, beat_width),
+      beat_at(box.x + box.width - track.x, beat_width) - 1,
+    )
+  )
+}
+
+fn beat_at(x: F64, beat_width: F64) -> Int {
+  beat = (x / beat_width).round()
+  expect (x - beat * beat_width).abs() < 1.0
+  beat.to_int() else panic("not on the timeline")
+}
+
+fn title_of(level: Level, piece: Piece) -> Text {
+  level.town.parades[piece.parade].groups[piece.group].act.title
+}
+
+// The board is played on past the timeline's end, to catch a clash that has no room for a mark.
+fn expect_lanes(tab: BrowserTab, level: Level, pauses: [Pause]) {
+  town = level.town
+  boards = play_out(town.parades, pauses, last_beat_of(tab) + 20)
+  clashes = clashes_in(boards)
+  expect verdict_of(tab)
+    == if clashes.is_empty() { "All clear!" } else { clashes.size.with_noun("tangle", "tangles") }
+
+  var marks = 0, tangled_letters = List<Text>()
+  for index, crossing in town.crossings {
+    letter = ["A", "B", "C", "D"][index]
+    here = clashes.filter(it => it.cell == cell_at(town.parades, crossing.first))
+    expect labels_of(tab, "{lane(letter)} .tangle") == here.map(
+      it => "Beat {it.beat}: {title_of(level, it.first)} and {title_of(level, it.second)} tangle"
+    )
+    expect spans_of(tab, "{lane(letter)} .tangle") == here.map(it => (it.beat, it.beat))
+    marks += here.size
+    if not here.is_empty() { tangled_letters.push(letter) }
+
+    for (side, spot) in [(".upper", crossing.first), (":not(.upper)", crossing.second)] {
+      var labels = List<Text>(), spans = List<(Int, Int)>()
+      for number, group in town.parades[spot.parade].groups {
+        is_there = boards.map(
+          board => board.any(
+            it => (it.parade, it.group, it.position) == (spot.parade, number, spot.position)
+          )
+        )
+        from = is_there.find(true) else panic("{group.act.title} never comes to {letter}")
+        to = from + is_there.count(it => it) - 1
+        labels.push("{group.act.title}, from beat {from} to {to}")
+        spans.push((from, to))
+      }
+
+      teeth = "{lane(letter)} .comb{side}.team-{["blue", "gold", "green"][spot.parade]} > .tooth"
+      expect labels_of(tab, teeth) == labels
+      expect spans_of(tab, teeth) == spans
+    }
+  }
+
+  expect marks == clashes.size
+  expect tab.texts(css(".letters .tangled")) == tangled_letters
+  expect spans_of(tab, ".flag") == pauses.map(it => (it.beat, it.beat))
+}
+
+test "every puzzle's marks and teeth are those of a plain board, before and after some pauses" {
+  set_time_limit(240s)
+  index = each(0..levels.size)
+  tab = open_tab("/")
+  choose_puzzle(tab, index + 1)
+  expect_lanes(tab, levels[index], [])
+
+  pauses = scatter_pauses(tab, levels[index])
+  expect_lanes(tab, levels[index], pauses)
+}
