@@ -10,11 +10,16 @@ test "a hint names the pause that's at fault, even if it isn't the latest" {
 }
 
 // A hint is followed as on the page, by picking its group on the beat before.
-test "hints lead to three stars from any plan" (pick: u8, picks: List<(u8, u8, u8)>) {
+test "hints lead to three stars from any plan" (
+  pick: u8,
+  picks: List<(u8, u8, u8)>,
+  is_early: Bool,
+) {
   set_time_limit(120s)
   level = levels[Int(pick) % levels.size]
+  beats: u8 = if is_early { 13 } else { 106 }  // The longest timeline ends on beat 105.
   var plan =
-    level.plan_of(picks.map(((number, group, beat)) => pause(number % 3, group % 5, beat % 13)))
+    level.plan_of(picks.map(((number, group, beat)) => pause(number % 3, group % 5, beat % beats)))
   for _ in 0..level.allowance() + level.par {
     hint = hint_for(level, plan.pauses) else break
     match hint {

@@ -22,6 +22,9 @@ pub live level = levels[@level_index]
 pub live show = Show(@level.town, @plan.pauses, @plan.allowance)
 pub live stars = @level.stars(@plan.pauses.size, @show.tangles.size)
 
+// Whatever the player does, the plan is one for this puzzle, so a reload would keep all of it.
+tested claim @level.plan_of(@plan.pauses) == @plan
+
 fn saved_plan(puzzle: Level) -> Plan { puzzle.plan_of(@saved.value.record_of(puzzle.name).pauses) }
 
 pub fn best_stars(puzzle: Level) -> Stars { @saved.value.record_of(puzzle.name).stars }

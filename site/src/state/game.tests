@@ -50,6 +50,26 @@ test "two tabs keep each other's stars" {
   expect second.is_visible("6 of 36 stars")
 }
 
+test "of two tabs on one puzzle, the best stars are kept, and the pauses that changed last" {
+  (first, second) = (open_tab("/"), open_tab("/"))
+  first.click("Pause the cake")
+  second.click("Pause the ducks")
+  first.reload()
+  expect tickets_of(first) == ["Ducks, beat 1"]
+  first.click("Choose a puzzle")
+  expect first.is_visible("Opening Day, 3 of 3 stars")
+}
+
+test "a pause that's moved to the very end of the timeline is saved there" {
+  tab = open_tab("/")
+  tab.type("Beat", "15")
+  tab.click("Pause the ducks")
+  tab.click("Later: Ducks, beat 16")
+  expect tab.is_disabled("Later: Ducks, beat 17")
+  tab.reload()
+  expect tickets_of(tab) == ["Ducks, beat 17"]
+}
+
 test "damaged progress doesn't stop the page" {
   tab = open_tab("/")
   pauses = `[{"parade":7,"group":0,"beat":2},{"parade":1,"group":1,"beat":2}]`

@@ -1,5 +1,5 @@
 import test_tabs { css, open_tab }
-import ../helpers { commentary_of, tickets_of }
+import ../helpers { choose_puzzle, commentary_of, tickets_of }
 
 with test_tabs
 
@@ -19,6 +19,24 @@ test "pointing at a group says who it would hold up, and outlines where the teet
 
   tab.hover(css("h1"))
   expect tab.count(css(".ghost-tooth, .pointed, .halo")) == 0
+}
+
+test "a group that has opened a gap with its own pause isn't held up by the next one ahead" {
+  tab = open_tab("/")
+  choose_puzzle(tab, 5)
+  tab.hover("Pause the castle")
+  expect commentary_of(tab) == "Pausing the castle on beat 1 would hold up the dragon."
+
+  // The dragon's pause opens a gap ahead of it, and closes the one behind.
+  tab.click("Pause the dragon")
+  tab.type("Beat", "3")
+  tab.hover("Pause the castle")
+  expect commentary_of(tab) == "Pausing the castle on beat 4 would hold up nobody else."
+  expect tab.count(css(".ghost-tooth")) == 1
+  tab.click("Pause the castle")
+  expect commentary_of(tab)
+    == "Pausing the castle on beat 5 would hold up the dragon and the elephant."
+  expect tab.count(css(".ghost-tooth")) == 3
 }
 
 test "the commentary names the groups in a tangle" {
