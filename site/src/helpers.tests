@@ -58,7 +58,8 @@ pub fn scatter_pauses(tab: BrowserTab, level: Level) -> List<Pause> {
     tab.type("Beat", "{now}")
     tab.click("Pause {parades[parade].groups[group].act.name_in_sentence()}")
 
-    pieces = play_out(parades, pauses, last_beat).map(board => board.filter(it => it.parade == parade and it.group == group))
+    pieces = play_out(parades, pauses, last_beat)
+      .map(board => board.filter(it => it.parade == parade and it.group == group))
     beat = now + (pieces[now..].find_where(it => it != pieces[now]) else panic("no steps left"))
     pauses.push(Pause { parade, group, beat })
   }

@@ -19,7 +19,13 @@ pub fn play_out(parades: [Parade], pauses: [Pause], last_beat: Int) -> List<List
         if beat > 0 and beat % parade.tempo == 0 and not is_paused and not is_blocked { head += 1 }
         for place in 0..group.act.length {
           position = head - place
-          board.push(Piece { parade: number, group: index, place, position, cell: parade.route.get(position) })
+          board.push(Piece {
+            parade: number,
+            group: index,
+            place,
+            position,
+            cell: parade.route.get(position),
+          })
         }
       }
     }

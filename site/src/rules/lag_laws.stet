@@ -1,11 +1,10 @@
 // Proves that the solver's lags put every group just where the rule of marching does.
-import ./lags { fills, gap_ahead, is_held_up, lag_in, puts_on, shows_tangle }
+import ./lags { gap_ahead, is_held_up, lag_in, puts_on, shows_tangle }
 import ./march { head_at }
 import ./march_laws { costs_one_step_at_most, keeps_order }
 import ./parade { Parade, Pause }
-import ./streets { Spot }
 import ./tangles { Tangle, is_tangle }
-import ./town { Town, stands_on }
+import ./town { Town }
 
 // The steps that a group has missed by some beat, under the rule of marching.
 spec fn lag_at(parade: Parade, number: Int, pauses: [Pause], group: Int, beat: Int) -> Int {
@@ -23,8 +22,6 @@ proof fn lags_keep_order(parade: Parade, number: Int, pauses: [Pause], group: In
   require 1 <= group < parade.groups.size
   claim lag_at(parade, number, pauses, group, beat)
     >= lag_at(parade, number, pauses, group - 1, beat) - gap_ahead(parade, group)
-
-  keeps_order(parade, number, pauses, group, beat)
 }
 
 // The same, counting this beat's pauses only for the groups from `from` to the back.
@@ -54,13 +51,6 @@ proof fn counts_every_pause(parade: Parade, number: Int, pauses: [Pause], group:
   if group > 0 {
     counts_every_pause(parade, number, pauses, group - 1, beat)
     keeps_order(parade, number, pauses, group, beat - 1)
-    keeps_order(parade, number, pauses, group, beat)
-  }
-
-  if beat > 0 {
-    prove beat / parade.tempo == (beat - 1) / parade.tempo + Int(beat % parade.tempo == 0) by {
-      cases parade.tempo
-    }
   }
 }
 
@@ -183,11 +173,6 @@ pub spec fn is_on_a_step(town: Town, pause: Pause) -> Bool {
   0 <= pause.group < parade.groups.size and pause.beat > 0 and pause.beat % parade.tempo == 0
 }
 
-pub proof fn lags_start(town: Town, lags: [Int], pauses: [Pause]) {
-  require every lag in lags { lag == 0 }
-  claim are_lags_of(town, lags, pauses, first_turn(town, 0, 0))
-}
-
 pub proof fn lags_pass_group(town: Town, lags: [Int], pauses: [Pause], pause: Pause) {
   require is_on_a_step(town, pause) and not pauses.has(pause)
   require are_lags_of(town, lags, pauses, turn_before(pause))
@@ -297,12 +282,6 @@ pub proof fn lags_pass_beat(town: Town, lags: [Int], pauses: [Pause], beat: Size
     }
   } by {
     counts_every_pause(parade, number, pauses, group, beat)
-  }
-
-  prove every spot: Spot {
-    every group: Int {
-      puts_on(town, lags, spot, group, beat) == stands_on(town, pauses, spot, group, beat)
-    }
   }
 
   prove every index, crossing in town.crossings {

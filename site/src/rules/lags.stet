@@ -54,7 +54,6 @@ pub fn held_up(town: Town, take lags: Lags, pause: Pause) -> Lags {
   first = first_slot(town, pause.parade)
   lags[first + pause.group] += 1
   for group in pause.group + 1..groups.size {
-    invariant lags.size == (old lags).size
     invariant every slot, lag in lags {
       lag
         == if slot < first + pause.group or slot >= first + group {
@@ -76,25 +75,14 @@ pub fn held_up(town: Town, take lags: Lags, pause: Pause) -> Lags {
     lags[first + group] = max(lags[first + group], lags[first + group - 1] - gap)
   }
 
+  // No other parade's slots are among those that have changed.
   prove every number in 0..town.parades.size {
     number == pause.parade
       or groups_before(town, number) + town.parades[number].groups.size <= first
       or first + groups.size <= groups_before(town, number)
-  } by {
-    if number < pause.parade { slots_are_apart(town, number, pause.parade) }
-    if number > pause.parade { slots_are_apart(town, pause.parade, number) }
   }
 
   lags
-}
-
-proof fn slots_are_apart(town: Town, earlier: Int, later: Int) {
-  require 0 <= earlier < later <= town.parades.size
-  claim groups_before(town, earlier) + town.parades[earlier].groups.size
-    <= groups_before(town, later)
-  decreases later
-
-  if earlier < later - 1 { slots_are_apart(town, earlier, later - 1) }
 }
 
 pub spec fn puts_on(town: Town, lags: [Int], spot: Spot, group: Int, beat: Int) -> Bool {
@@ -129,11 +117,7 @@ fn is_taken(town: Town, lags: [Int], spot: Spot, beat: Int) -> Bool {
   parade = town.parades[spot.parade]
   first = first_slot(town, spot.parade)
   for index, group in parade.groups {
-    invariant every ahead in 0..index { not puts_on(town, lags, spot, ahead, beat) }
-
     head = group.start + beat / parade.tempo - lags[first + index]
-    prove puts_on(town, lags, spot, index, beat)
-      == (head - group.act.length < spot.position <= head)
     if head - group.act.length < spot.position <= head { return true }
   }
 

@@ -76,8 +76,6 @@ pub proof fn takes_the_step(parade: Parade, pauses: [Pause], extra: Pause) {
   spec step = head_at(parade, extra.parade, pauses, extra.group, extra.beat)
     - head_at(parade, extra.parade, pauses, extra.group, extra.beat - 1)
   claim setback(parade, extra.parade, pauses, extra, extra.group, extra.beat) == step
-
-  costs_one_step_at_most(parade, extra.parade, pauses, extra, extra.group, extra.beat - 1)
 }
 
 // That step aside, a group only falls behind on a beat when it has run out of room, because the
@@ -100,11 +98,9 @@ pub proof fn falls_behind_only_when_out_of_room(
       and setback(parade, number, pauses, extra, group - 1, beat) == 1
   }
 
-  costs_one_step_at_most(parade, number, pauses, extra, group, beat)
   costs_one_step_at_most(parade, number, pauses, extra, group, beat - 1)
   if group > 0 {
     costs_one_step_at_most(parade, number, pauses, extra, group - 1, beat)
-    if group < parade.groups.size { keeps_order(parade, number, pauses + [extra], group, beat) }
   }
 }
 

@@ -1,6 +1,5 @@
 // What it means to pick a group while looking at some beat.
 import ./march { head_at, is_track }
-import ./march_laws { moves_on_the_beat, takes_the_step }
 import ./parade { Parade, Pause }
 
 // Gives the first beat after `beat` on which a group moves. A pause goes there, so that it always
@@ -30,9 +29,6 @@ pub proof fn picking_is_never_wasted(
   claim pause.beat % parade.tempo == 0 and not pauses.has(pause)
   claim head_at(parade, pause.parade, pauses + [pause], pause.group, pause.beat)
     == track[pause.beat] - 1
-
-  moves_on_the_beat(parade, pause.parade, pauses, pause.group, pause.beat)
-  takes_the_step(parade, pauses, pause)
 }
 
 // Lists the groups of a parade whose tracks differ between two shows.

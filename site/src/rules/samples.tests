@@ -31,12 +31,17 @@ fn Lineup.along(self, corners: [(Int, Int)]) -> Parade {
 // Builds a town from generated parts. The first two routes cross twice, and the second also crosses
 // itself. A third crosses both.
 pub fn town_of(first: Lineup, second: Lineup, third: Lineup?) -> Town {
-  var parades: List<Parade> = [first.along([(0, 2), (8, 2)]), second.along([(3, 0), (3, 4), (5, 4), (5, 1), (2, 1)])]
+  var parades: List<Parade> = [
+    first.along([(0, 2), (8, 2)]),
+    second.along([(3, 0), (3, 4), (5, 4), (5, 1), (2, 1)]),
+  ]
   if third is some(lineup) { parades.push(lineup.along([(7, 1), (7, 3), (4, 3)])) }
   Town(parades)
 }
 
 // Makes pauses of generated numbers, for the groups of such a town and the beats before `until`.
 pub fn pauses_of(town: Town, picks: [(u8, u8, u8)], until: Int) -> List<Pause> {
-  picks.map(((number, group, beat)) => pause(Int(number) % town.parades.size, group % 3, Int(beat) % until))
+  picks.map(
+    ((number, group, beat)) => pause(Int(number) % town.parades.size, group % 3, Int(beat) % until)
+  )
 }

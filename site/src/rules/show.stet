@@ -44,6 +44,8 @@ pub fn Show.new(town: Town, pauses: [Pause], most_pauses: Size) -> Show {
   for number, parade in town.parades { tracks.push(march(parade, number, pauses, last_beat)) }
 
   tangles = find_tangles(town, pauses, tracks, last_beat)
+
+  // The timeline leaves room for every pause, at both sides of each crossing.
   prove every crossing in town.crossings {
     is_empty_after(town, pauses, crossing.first, last_beat)
       and is_empty_after(town, pauses, crossing.second, last_beat)

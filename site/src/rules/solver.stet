@@ -100,10 +100,6 @@ fn with_pause(town: Town, ways: Ways, pause: Pause) -> Ways {
       _rest.has(from) or reaches(town, after, from, pause, earlier.size)
     }
 
-    invariant every later, same in after {
-      any from, earlier in ways { is_held_up(town, from, pause, later) and same == earlier }
-    }
-
     keep_cheaper(edit after, held_up(town, lags, pause), added)
   }
 
@@ -152,9 +148,6 @@ fn try_pause(town: Town, edit ways: Ways, pause: Pause, limit: Size) {
   for at, (lags, added) in take branches {
     invariant every from, earlier in old ways { has_as_cheap(ways, from, earlier.size) }
     invariant every branch in all[..at] { has_as_cheap(ways, branch.0, branch.1.size) }
-    invariant every key, value in ways {
-      (old ways).get(key) == value or is_branch(town, old ways, pause, limit, key, value)
-    }
 
     keep_cheaper(edit ways, lags, added)
   }

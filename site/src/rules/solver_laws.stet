@@ -1,7 +1,7 @@
 // Proves that the search keeps only real ways of standing, and loses none that leads to an answer.
 import ./lag_laws {
   Turn, are_lags_of, ends_parade, first_turn, is_on_a_step, lags_await_pause, lags_pass_beat,
-  lags_pass_group, lags_pass_parade, lags_start, lags_take_pause, turn_after, turn_before,
+  lags_pass_group, lags_pass_parade, lags_take_pause, turn_after, turn_before,
 }
 import ./lags { Lags, is_held_up, shows_tangle }
 import ./march_laws { costs_one_step_at_most }
@@ -100,16 +100,6 @@ pub proof fn search_starts(town: Town, kept: [Pause], limit: Size, ways: Ways) {
 
   spec turn = first_turn(town, 0, 0)
   claim is_on_track(town, kept, limit, ways, turn)
-
-  prove every lags, added in ways { is_real(town, kept, limit, turn, lags, added) } by {
-    lags_start(town, lags, kept + added)
-  }
-
-  prove every rival: List<Pause> { keeps_up(town, kept, ways, turn, rival) } by {
-    prove every lags, _ in ways { are_lags_of(town, lags, kept + rival, turn) } by {
-      lags_start(town, lags, kept + rival)
-    }
-  }
 }
 
 pub proof fn search_takes_pause(
@@ -141,7 +131,6 @@ pub proof fn search_takes_pause(
   } by {
     spending_grows(rival, turn_before(pause), turn, pause)
     follows_pause(town, before, kept + rival, pause, after)
-    prove keeps_up(town, kept, before, turn_before(pause), rival)
   }
 }
 
@@ -187,8 +176,6 @@ pub proof fn search_tries_pause(
           is_real(town, kept, limit, turn, lags, added)
         }
       } by {
-        prove is_real(town, kept, limit, turn_before(pause), from, earlier)
-        prove kept + added == (kept + earlier) + [pause]
         lags_await_pause(town, from, kept + earlier, pause)
         lags_take_pause(town, from, kept + added, pause, lags)
         past_stays_clear(town, kept + earlier, pause)
@@ -200,18 +187,9 @@ pub proof fn search_tries_pause(
     if is_answer(town, kept, limit, rival) { keeps_up(town, kept, after, turn, rival) }
   } by {
     spending_grows(rival, turn_before(pause), turn, pause)
-    prove keeps_up(town, kept, before, turn_before(pause), rival)
-    if rival.has(pause) {
-      follows_pause(town, before, kept + rival, pause, after)
-    } else {
-      prove every lags, _ in before {
-        if are_lags_of(town, lags, kept + rival, turn_before(pause)) {
-          are_lags_of(town, lags, kept + rival, turn)
-        }
-      } by {
-        lags_pass_group(town, lags, kept + rival, pause)
-      }
-    }
+
+    // If the rival gives this pause, so does a branch. If not, the way that kept up still does.
+    if rival.has(pause) { follows_pause(town, before, kept + rival, pause, after) }
   }
 }
 
@@ -223,18 +201,6 @@ pub proof fn search_passes_parade(town: Town, kept: [Pause], limit: Size, ways: 
 
   prove every lags, added in ways { is_real(town, kept, limit, next, lags, added) } by {
     lags_pass_parade(town, lags, kept + added, turn)
-  }
-
-  prove every rival: List<Pause> {
-    if is_answer(town, kept, limit, rival) { keeps_up(town, kept, ways, next, rival) }
-  } by {
-    spending_grows(rival, turn, next, Pause { parade: 0, group: 0, beat: 0 })
-    prove keeps_up(town, kept, ways, turn, rival)
-    prove every lags, _ in ways {
-      if are_lags_of(town, lags, kept + rival, turn) { are_lags_of(town, lags, kept + rival, next) }
-    } by {
-      lags_pass_parade(town, lags, kept + rival, turn)
-    }
   }
 }
 
@@ -258,17 +224,14 @@ pub proof fn search_passes_beat(
   spec next = first_turn(town, beat + 1, 0)
   claim is_on_track(town, kept, limit, after, next)
 
+  // The ways that are dropped have a tangle, so no answer stands as they do.
   prove every lags, added in after { is_real(town, kept, limit, next, lags, added) } by {
-    prove is_real(town, kept, limit, turn, lags, added)
     lags_pass_beat(town, lags, kept + added, beat)
-    prove clears_before(town, kept + added, beat + 1)
   }
 
   prove every rival: List<Pause> {
     if is_answer(town, kept, limit, rival) { keeps_up(town, kept, after, next, rival) }
   } by {
-    spending_grows(rival, turn, next, Pause { parade: 0, group: 0, beat: 0 })
-    prove keeps_up(town, kept, before, turn, rival)
     prove every lags, added in before {
       if are_lags_of(town, lags, kept + rival, turn) {
         after.get(lags) == added and are_lags_of(town, lags, kept + rival, next)

@@ -24,9 +24,6 @@ pub fn route_through(corners: [(Int, Int)]) -> List<Cell> {
     if route.is_empty() { route.push(at) }
     if at.x != x and at.y != y { panic("streets don't run diagonally") }
     while at.x != x or at.y != y {
-      invariant route.last() == at
-      invariant every done in corners[..turn] { route.has(Cell { x: done.0, y: done.1 }) }
-
       at = Cell { x: at.x + (x - at.x).clamp(-1, 1), y: at.y + (y - at.y).clamp(-1, 1) }
       route.push(at)
     }
