@@ -34,35 +34,73 @@ can be seen too.
 
 These hold for any parades and any pauses, and not only for the twelve puzzles.
 
-- The positions that the page works out are exactly those that the rule above gives.
+**Marching**
+
+- The positions that are worked out for a set of pauses are exactly those that the rule above gives.
 - Groups keep their order, and never overlap along their route.
 - A group moves only on its parade's beats, and then by one square.
 - One more pause changes nothing for other parades, for the groups ahead, or on earlier beats. It
-  brings nobody forward, and costs nobody more than one square. A group behind is delayed only if
-  it has closed right up on the one ahead of it.
-- Every square where routes meet is found as a crossing, including where a route crosses itself.
-- The list of tangles has every beat on which two groups share a crossing, and nothing else. None
-  can come after the end of the timeline, and two groups can't be on the same square of a route
-  without being in that list.
+  brings nobody forward, and costs nobody more than one square.
+- It takes away the step that its own group would have taken on that beat. Apart from that, a group
+  falls behind only on a beat when it's closed right up on the one ahead, and that one has been set
+  back. It makes no difference whether the group was closed up at some other time.
+- A pause on a group's next step is always a new one, and does cost it that step.
+
+**Tangles and teeth**
+
+- A route goes through each of its corners, and never skips a square. Every square where routes
+  meet is found as a crossing, including where a route crosses itself.
+- The list of tangles has every beat on which two groups share a crossing, once each and in order,
+  and nothing else. None can come after the end of the timeline, and two groups can't be on the
+  same square of a route without being in that list.
+- A tooth covers just the beats on which its group is on the crossing. Two teeth overlap on just
+  the beats that are tangles.
+
+**The fewest pauses, and hints**
+
+- The solver's answer clears every tangle, and no answer with fewer pauses does. If it finds none
+  within a limit, there is none.
+- There's no hint exactly when the pauses already win three stars. A pause that's suggested is part
+  of a three-star answer that keeps all the player's own, and the player is told to take one back
+  only if there's no such answer.
+
+**Plans, stars and saving**
+
 - A plan never has more pauses than it's allowed, or the same pause twice.
-- The rating gives stars only for no tangles, and three exactly when that took no more than par.
-  Recording a result never lowers any puzzle's best.
+- The rating is three stars for no tangles within par, two for one pause more, one for two more,
+  and otherwise none.
+- Recording a result never lowers a puzzle's best, and leaves the other puzzles alone.
+- Of the saved pauses, only those for one of the puzzle's groups, on one of its parade's beats on
+  the timeline, get into the plan. One that fits is left out only if the plan is full, and a plan
+  whose pauses all fit comes back just as it was.
+
+## Where the proofs stop
+
+They're about the functions in site/src/rules. No proof says that the page passes those the right
+values, or draws what they return. Nor do they show that a call ends, or never panics: an index out
+of range, or a show with more pauses than it has room for, is checked at run time.
 
 ## What's only tested
 
-- That each puzzle's par really is the fewest pauses, and that hints lead to three stars. A search
-  finds those, and is compared with trying every plan on small towns.
-- That a route's squares follow its corners, and that the teeth overlap on just the tangled beats.
-- All that's drawn, and all the controls. Page tests read back the map, the timeline, the lists
-  and the words, and play all twelve puzzles to the end.
-- Saving, and leaving out saved pauses that don't fit their puzzle.
+- That each puzzle's par is the number that the solver finds. A test runs it on all twelve, and
+  plays each answer out on a plain board, which does its own marching. "It can't be done with
+  fewer" rests on that test and the solver's proof.
+- Which pause a hint says to take back, and that following hints ends in three stars.
+- That a route runs straight between its corners, and which beat a moved pause lands on.
+- All that's drawn. For all twelve puzzles, page tests compare the timeline's marks and teeth, and
+  the map's groups and marks, with the plain board. They do so with no pauses and with one set that
+  uses up the allowance, for which they read the map on every beat. The previews, the bubbles and
+  the words are read back on a few puzzles. No test looks at colors, or at what covers what.
+- All the controls. Page tests play all twelve puzzles to the end, and check after each event that
+  every pause in the plan fits its puzzle.
+- Reading and writing the browser's storage, with one tab or two.
 - Which notes go with which beat. No test listens to the sound itself.
 
 ## The code
 
 | In site/src | What it has |
 |-|-|
-| rules/ | The rules, with no vars or views. Start at march.stet, march_laws.stet and show.stet. The puzzles are in levels.stet |
+| rules/ | The rules, with no vars or views. Start at march.stet, march_laws.stet and show.stet. The puzzles are in levels.stet. The solver's proof is in lag_laws.stet and solver_laws.stet, and the plain board in board.tests |
 | state/ | The open puzzle, the playhead, and what the player can do |
 | views/ | The map, the timeline and the panels, with their styles |
 | art/ | The drawings, the map's geometry and the music |
