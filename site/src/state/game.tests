@@ -60,6 +60,15 @@ test "of two tabs on one puzzle, the best stars are kept, and the pauses that ch
   expect first.is_visible("Opening Day, 3 of 3 stars")
 }
 
+test "Undo in one tab doesn't erase an answer that was found in another" {
+  (first, second) = (open_tab("/"), open_tab("/"))
+  first.click("Pause the ducks")
+  second.click("Pause the cake")
+  first.press("ctrl+z")
+  second.reload()
+  expect tickets_of(second) == ["Ducks, beat 1", "Cake, beat 2"]
+}
+
 test "a pause that's moved to the very end of the timeline is saved there" {
   tab = open_tab("/")
   tab.type("Beat", "15")
