@@ -25,6 +25,10 @@ pub live stars = @level.stars(@plan.pauses.size, @show.tangles.size)
 // Whatever the player does, the plan is one for this puzzle, so a reload would keep all of it.
 tested claim @level.plan_of(@plan.pauses) == @plan
 
+// Whichever tab changed them, the pauses that are shown are the ones that are saved. So the next
+// change builds on those, and can't erase any that the player hasn't seen.
+tested claim @plan == saved_plan(@level)
+
 fn saved_plan(puzzle: Level) -> Plan { puzzle.plan_of(@saved.value.record_of(puzzle.name).pauses) }
 
 pub fn best_stars(puzzle: Level) -> Stars { @saved.value.record_of(puzzle.name).stars }

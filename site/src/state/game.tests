@@ -69,6 +69,32 @@ test "Undo in one tab doesn't erase an answer that was found in another" {
   expect tickets_of(second) == ["Ducks, beat 1", "Cake, beat 2"]
 }
 
+type Deed = pause_ducks | pause_cake | undo | redo | take_back | look_elsewhere
+
+test "two tabs on one puzzle show the same pauses, and a new one keeps all the rest" (
+  turns: [(Bool, Deed); 8],
+) {
+  set_time_limit(120s)
+  (first, second) = (open_tab("/"), open_tab("/"))
+  for (is_first, deed) in turns {
+    (tab, other) = if is_first { (first, second) } else { (second, first) }
+    before = tickets_of(other)
+    match deed {
+      :pause_ducks => tab.click("Pause the ducks")
+      :pause_cake => tab.click("Pause the cake")
+      :undo => tab.press("ctrl+z")
+      :redo => tab.press("ctrl+shift+z")
+      :take_back => if not before.is_empty() { tab.click("Take back: {before[0]}") }
+      :look_elsewhere => for number in [2, 1] { choose_puzzle(tab, number) }
+    }
+
+    after = tickets_of(tab)
+    expect tickets_of(other) == after
+    expect before.count(it => not after.has(it))
+      <= if deed is :undo | :redo | :take_back { 1 } else { 0 }
+  }
+}
+
 test "a pause that's moved to the very end of the timeline is saved there" {
   tab = open_tab("/")
   tab.type("Beat", "15")
