@@ -10,8 +10,8 @@ pauses, so that they pass through each other like the teeth of combs. There are 
 - **Clear every tangle.** The fewest pauses possible win three stars. You may use two more, at a
   star each. A pause can be moved, taken back or undone, and Hint works from the ones you've given.
 
-Press `?` for the keys. Progress stays in the browser. If two tabs have the same puzzle open, it
-keeps the best stars of both, and the pauses of whichever changed last.
+Press `?` for the keys. Progress stays in the browser. Two tabs that have the same puzzle open show
+the same pauses, and a change in one starts Undo afresh in the other.
 
 The page is written in Stet, whose pages are experimental. It has been tried only in Chromium.
 
@@ -93,7 +93,8 @@ of range, or a show with more pauses than it has room for, is checked at run tim
   the words are read back on a few puzzles. No test looks at colors, or at what covers what.
 - All the controls. Page tests play all twelve puzzles to the end, and check after each event that
   every pause in the plan fits its puzzle.
-- Reading and writing the browser's storage, with one tab or two.
+- Reading and writing the browser's storage, with one tab or two. Page tests check after each event
+  that the pauses on show are the saved ones.
 - Which notes go with which beat. No test listens to the sound itself.
 
 ## The code

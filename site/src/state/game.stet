@@ -9,7 +9,7 @@ import ../rules/plan { Plan }
 import ../rules/progress { Progress }
 import ../rules/show { Show }
 
-live saved = storage.slot("parades", Progress {})
+live saved = storage.slot("parades", Progress {}, on.outside_change: catch_up())
 
 pub var level_index = levels.find_where(it => it.name == @saved.value.open_puzzle) else 0
 pub var plan = saved_plan(levels[@level_index])
@@ -40,6 +40,14 @@ pub fn open(index: Int) {
   @plan = saved_plan(levels[index])
   @history.clear()
   @saved.change(it => it.open_puzzle = levels[index].name)
+}
+
+// If another tab has changed this puzzle, Undo starts afresh, or it would erase that tab's work.
+fn catch_up() {
+  latest = saved_plan(@level)
+  if latest == @plan { return }
+  @plan = latest
+  @history.clear()
 }
 
 fn save() {

@@ -1,4 +1,5 @@
-import test_tabs { open_tab, wait }
+import random
+import test_tabs { css, open_tab, wait }
 import ../helpers { beat_of, labels_of, choose_puzzle, tickets_of, verdict_of }
 
 with test_tabs
@@ -50,12 +51,12 @@ test "two tabs keep each other's stars" {
   expect second.is_visible("6 of 36 stars")
 }
 
-test "of two tabs on one puzzle, the best stars are kept, and the pauses that changed last" {
+test "of two tabs on one puzzle, the best stars are kept, and the pauses of both" {
   (first, second) = (open_tab("/"), open_tab("/"))
   first.click("Pause the cake")
   second.click("Pause the ducks")
   first.reload()
-  expect tickets_of(first) == ["Ducks, beat 1"]
+  expect tickets_of(first) == ["Cake, beat 2", "Ducks, beat 1"]
   first.click("Choose a puzzle")
   expect first.is_visible("Opening Day, 3 of 3 stars")
 }
@@ -69,15 +70,35 @@ test "Undo in one tab doesn't erase an answer that was found in another" {
   expect tickets_of(second) == ["Ducks, beat 1", "Cake, beat 2"]
 }
 
+test "another tab's work on another puzzle leaves Undo alone" {
+  tab = open_tab("/")
+  tab.click("Pause the ducks")
+  text = tab.stored(:local, "parades") else panic("nothing was saved")
+  tab.store(:local, "parades", text.replace(`"records":{`, `"records":{"Clockwork":{"stars":2},`))
+  tab.click("Undo")
+  tab.click("Choose a puzzle")
+  expect tickets_of(tab).is_empty() and tab.is_visible("2 of 36 stars")
+}
+
+test "if the storage is full, the player is told, and keeps the pauses for this visit" {
+  tab = open_tab("/")
+  tab.set_storage_full(true)
+  for name in ["ducks", "cake"] { tab.click("Pause the {name}") }
+  expect tab.has_text(css("body"), "couldn't be saved")
+  for number in [2, 1] { choose_puzzle(tab, number) }
+  expect tickets_of(tab) == ["Ducks, beat 1", "Cake, beat 2"]
+}
+
 type Deed = pause_ducks | pause_cake | undo | redo | take_back | look_elsewhere
 
-test "two tabs on one puzzle show the same pauses, and a new one keeps all the rest" (
-  turns: [(Bool, Deed); 8],
-) {
+// Two tabs are slow to open, so this draws a few long sessions and not many short ones.
+test "two tabs on one puzzle show the same pauses, and a new one keeps all the rest" {
   set_time_limit(120s)
   (first, second) = (open_tab("/"), open_tab("/"))
-  for (is_first, deed) in turns {
-    (tab, other) = if is_first { (first, second) } else { (second, first) }
+  var dice = random.new(each(1, 2))
+  for _ in 0..30 {
+    deed = Deed.all[dice.below(Deed.all.size)]
+    (tab, other) = if dice.below(2) == 0 { (first, second) } else { (second, first) }
     before = tickets_of(other)
     match deed {
       :pause_ducks => tab.click("Pause the ducks")
