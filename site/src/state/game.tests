@@ -80,6 +80,34 @@ test "another tab's work on another puzzle leaves Undo alone" {
   expect tickets_of(tab).is_empty() and tab.is_visible("2 of 36 stars")
 }
 
+test "a tab that was frozen shows the pauses that it missed, and doesn't save over them" {
+  tab = open_tab("/")
+  for button in ["Pause the ducks", "Pause the whale", "Undo"] { tab.click(button) }
+  cake = `{"records":{"Opening Day":{"stars":3,"pauses":[{"parade":1,"group":1,"beat":2}]}}}`
+  tab.store(:local, "parades", cake, is_heard: false)
+  tab.click(
+    each(
+      "Pause the whale",
+      "Take back: Ducks, beat 1",
+      "Later: Ducks, beat 1",
+      "Clear all pauses",
+      "Undo",
+      "Redo",
+    )
+  )
+  expect tickets_of(tab) == ["Cake, beat 2"]
+  tab.reload()
+  expect tickets_of(tab) == ["Cake, beat 2"]
+}
+
+test "a tab that was frozen opens a puzzle as another tab left it" {
+  tab = open_tab("/")
+  rocket = `{"records":{"Market Day":{"pauses":[{"parade":1,"group":0,"beat":2}]}}}`
+  tab.store(:local, "parades", rocket, is_heard: false)
+  choose_puzzle(tab, 2)
+  expect tickets_of(tab) == ["Rocket, beat 2"]
+}
+
 test "if the storage is full, the player is told, and keeps the pauses for this visit" {
   tab = open_tab("/")
   tab.set_storage_full(true)
