@@ -50,17 +50,26 @@ fn catch_up() {
   @history.clear()
 }
 
-fn save() {
+// Every change to the plan goes through here. A tab that was frozen may not have heard of another
+// tab's change, and then it only catches up, since the player was looking at pauses that have gone.
+fn change_and_save(change: fn()) {
+  shown = copy @plan
+  @saved.read_again()  // This calls `catch_up` if there's anything new.
+  if @plan != shown { return }
+
+  change()
+  if @plan == shown { return }
   (name, pauses, won) = (@level.name, @plan.pauses, @stars)
   @saved.change(it => it.note(name, pauses, won))
 }
 
 // Each change is one step for Undo.
 fn change_plan(change: fn(edit Plan)) {
-  was_tangled = @stars == 0
-  @history.change(edit @plan, change)
-  if was_tangled and @stars > 0 { @triumphs += 1 }
-  save()
+  change_and_save(() => {
+    was_tangled = @stars == 0
+    @history.change(edit @plan, change)
+    if was_tangled and @stars > 0 { @triumphs += 1 }
+  })
 }
 
 pub fn add_pause(pause: Pause) {
@@ -81,9 +90,9 @@ pub fn shift_pause(index: Int, direction: Direction) {
 }
 
 pub fn undo_change() {
-  if @history.undo(edit @plan) { save() }
+  change_and_save(() => { @history.undo(edit @plan) })
 }
 
 pub fn redo_change() {
-  if @history.redo(edit @plan) { save() }
+  change_and_save(() => { @history.redo(edit @plan) })
 }
