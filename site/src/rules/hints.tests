@@ -35,3 +35,10 @@ test "hints lead to three stars from any plan" (
   expect level.stars(plan.pauses.size, Show(level.town, plan.pauses, plan.allowance).tangles.size)
     == 3
 }
+
+test "a hint doesn't take back a right pause because two wrong ones came before it" {
+  wrong = [pause(0, 0, 30), pause(0, 0, 31)]
+  right = [pause(0, 3, 1), pause(1, 0, 10)]
+  expect hint_for(levels[3], right) is none
+  expect hint_for(levels[3], wrong[..] + right) is some(:take_back(0 | 1))
+}
