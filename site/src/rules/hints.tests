@@ -42,3 +42,42 @@ test "a hint doesn't take back a right pause because two wrong ones came before 
   expect hint_for(levels[3], right) is none
   expect hint_for(levels[3], wrong[..] + right) is some(:take_back(0 | 1))
 }
+
+// Draws pauses that fit a puzzle, on beats early enough to matter.
+fn stray_pause(level: Level, pick: (u8, u8, u8)) -> Pause {
+  number = Int(pick.0) % level.town.parades.size
+  parade = level.town.parades[number]
+  pause(number, Int(pick.1) % parade.groups.size, (Int(pick.2) % 8 + 1) * parade.tempo)
+}
+
+// The plan is some of a three-star answer, with stray pauses in among it.
+test "hints take back no more pauses than they must, and never ask for one of those again" (
+  pick: u8,
+  known: u8,
+  strays: List<(u8, (u8, u8, u8))>,
+) {
+  set_time_limit(120s)
+  level = levels[Int(pick) % levels.size]
+  answer = solve(level.town, [], level.par) else panic("{level.name} has no answer")
+  var pauses = List.filled_by(level.par - Int(known) % level.par, index => answer[index])
+  right = pauses.size
+  for (place, stray) in strays {
+    if pauses.size < level.allowance() {
+      pauses.insert(Int(place) % (pauses.size + 1), stray_pause(level, stray))
+    }
+  }
+
+  var plan = level.plan_of(pauses), taken_back = List<Pause>()
+  for _ in 0..level.allowance() + level.par {
+    match hint_for(level, plan.pauses) else break {
+      :take_back(index) => {
+        taken_back.push(plan.pauses[index])
+        plan.remove(index)
+        expect plan.pauses.size >= right
+      }
+      :give(wanted) => expect not taken_back.has(wanted) and plan.add(wanted)
+    }
+  }
+
+  expect hint_for(level, plan.pauses) is none
+}
