@@ -85,7 +85,8 @@ of range, or a show with more pauses than it has room for, is checked at run tim
 - That each puzzle's par is the number that the solver finds. A test runs it on all twelve, and
   plays each answer out on a plain board, which does its own marching. "It can't be done with
   fewer" rests on that test and the solver's proof.
-- Which pause a hint says to take back, and that following hints ends in three stars.
+- That hints take back as few pauses as they can, never ask for one of those again, and end in
+  three stars.
 - That a route runs straight between its corners, and which beat a moved pause lands on.
 - All that's drawn. For all twelve puzzles, page tests compare the timeline's marks and teeth, and
   the map's groups and marks, with the plain board. They do so with no pauses and with one set that

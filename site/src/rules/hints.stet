@@ -27,17 +27,36 @@ pub fn hint_for(level: Level, pauses: [Pause]) -> Hint? {
 
   // The player is told to take one back only if there's no such answer.
   claim if result is some(:take_back(index)) {
-    not can_be_finished(level, pauses) and (0 <= index < pauses.size or pauses.is_empty())
+    not can_be_finished(level, pauses) and 0 <= index < pauses.size
   }
 
   if finish(level, pauses) is some(added) { return :give(try added.first()) }
 
-  // If one pause alone is at fault, that's the one to name. Otherwise, work back from the latest.
-  for index in reverse 0..pauses.size {
-    if finish(level, pauses[..index] + pauses[index + 1..]) is not none { return :take_back(index) }
+  // The pause that's named is one of the fewest that have to go.
+  for count in 1..=pauses.size {
+    if last_to_go(level, pauses, count, pauses.size) is some(index) { return :take_back(index) }
   }
 
-  :take_back(pauses.size - 1)
+  panic("every puzzle can be cleared at par")
+}
+
+// Looks among the first `among` pauses for `count` without which the plan can be finished, and
+// gives the place of the last of them.
+fn last_to_go(level: Level, pauses: [Pause], count: Int, among: Size) -> Int? {
+  claim if result is some(index) { 0 <= index < among }
+
+  for index in reverse 0..among {
+    rest = pauses[..index] + pauses[index + 1..]
+    is_enough = if count == 1 {
+      finish(level, rest) is not none
+    } else {
+      last_to_go(level, rest, count - 1, index) is not none
+    }
+
+    if is_enough { return index }
+  }
+
+  none
 }
 
 // Gives the pauses to add for three stars, earliest first.
