@@ -31,3 +31,11 @@ test "a hint points out a wrong pause, and goes once the plan changes" {
   tab.click("Hint")
   expect commentary_of(tab) == "Try pausing the cake on beat 2." and beat_of(tab) == 1
 }
+
+test "a hint that's asked for from the keyboard is shown, though a group has the focus" {
+  tab = open_tab("/")
+  tab.focus("Pause the ducks")
+  tab.press("tab")
+  tab.press("h")
+  expect commentary_of(tab) == "Try pausing the cake on beat 2."
+}
