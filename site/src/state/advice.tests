@@ -1,4 +1,4 @@
-import test_tabs { css, open_tab, role }
+import test_tabs { css, open_tab, role, wait }
 import ../helpers { beat_of, commentary_of, scrub }
 
 with test_tabs
@@ -38,4 +38,30 @@ test "a hint that's asked for from the keyboard is shown, though a group has the
   tab.press("tab")
   tab.press("h")
   expect commentary_of(tab) == "Try pausing the cake on beat 2."
+}
+
+type Attention = mouse_on_roster | mouse_on_map | focus_on_roster | focus_after_click | on_a_tangle
+
+test "both kinds of hint are shown, whatever else there is to say" {
+  set_time_limit(120s)
+  tab = open_tab("/")
+  is_wrong = each(false, true)
+  if is_wrong { tab.click("Pause the whale") }
+  words = if is_wrong { "taking back the pause for the whale" } else { "pausing the cake" }
+  for attention in Attention.all {
+    match attention {
+      :mouse_on_roster => tab.hover("Pause the ducks")
+      :mouse_on_map => tab.hover(css("[data-act=cake]"))
+      :focus_on_roster => tab.press_in("Pause the ducks", "tab")
+      :focus_after_click => {
+        tab.click("Pause the ducks")
+        tab.press("ctrl+z")
+      }
+      :on_a_tangle => tab.click("Next tangle")
+    }
+
+    tab.press("h")
+    wait(1s)
+    expect tab.texts(role(:alert)) == ["Try {words} on beat 2."]
+  }
 }
