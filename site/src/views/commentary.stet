@@ -12,10 +12,11 @@ pub view Commentary() {
   live tangles = game.show.tangles.filter(it => it.beat == clock.beat)
 
   <p class="commentary">
-    if preview.trial is some(trial) {
-      {describe_trial(trial)}
-    } else if advice.hint is some(hint) {
+    // A hint comes first, since the player asked for it.
+    if advice.hint is some(hint) {
       <b role="alert">{describe_hint(hint)}</b>
+    } else if preview.trial is some(trial) {
+      {describe_trial(trial)}
     } else if not @tangles.is_empty() and not clock.is_playing {
       {@tangles.map(describe_tangle).join(" ")}
     } else if game.stars > 0 {
