@@ -65,3 +65,14 @@ test "both kinds of hint are shown, whatever else there is to say" {
     expect tab.texts(role(:alert)) == ["Try {words} on beat 2."]
   }
 }
+
+test "a hint stops pointing at its group once picking that would give a different pause" {
+  tab = open_tab("/")
+  tab.click("Hint")
+  expect tab.texts(css(".hinted")) == ["Cake"] and tab.count(css(".halo")) == 1
+
+  // The cake is on the crossing by then, and a pause would only keep it there.
+  tab.click("Next tangle")
+  expect tab.count(css(".hinted, .halo")) == 0
+  expect commentary_of(tab) == "At A, the brass band and the cake are tangled."
+}
