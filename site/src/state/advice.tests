@@ -1,5 +1,5 @@
 import test_tabs { css, open_tab, role, wait }
-import ../helpers { beat_of, commentary_of, scrub }
+import ../helpers { beat_of, choose_puzzle, commentary_of, last_beat_of, scrub, tickets_of }
 
 with test_tabs
 
@@ -75,4 +75,27 @@ test "a hint stops pointing at its group once picking that would give a differen
   tab.click("Next tangle")
   expect tab.count(css(".hinted, .halo")) == 0
   expect commentary_of(tab) == "At A, the brass band and the cake are tangled."
+}
+
+// Each Undo brings back the plan that the hint was for.
+test "on every beat, the hinted group is lit just when picking it gives the hint's pause" {
+  set_time_limit(120s)
+  tab = open_tab("/")
+  choose_puzzle(tab, 4)
+  tab.click("Pause the brass band")
+  tab.click("Hint")
+  expect commentary_of(tab) == "Try pausing the drum major on beat 10."
+  for beat in 0..=last_beat_of(tab) - 2 {
+    tab.type("Beat", "{beat}")
+    lit = tab.texts(css(".hinted"))
+    words = tab.texts(role(:alert))
+    tab.click("Pause the drum major")
+    if tickets_of(tab)[1] == "Drum major, beat 10" {
+      expect lit == ["Drum major"] and words == ["Try pausing the drum major on beat 10."]
+    } else {
+      expect lit.is_empty() and words.is_empty()
+    }
+
+    tab.click("Undo")
+  }
 }
