@@ -9,6 +9,7 @@ pauses, so that they pass through each other like the teeth of combs. There are 
   Pointing at it first shows who would be held up, and where the teeth would go.
 - **Clear every tangle.** The fewest pauses possible win three stars. You may use two more, at a
   star each. A pause can be moved, taken back or undone, and Hint works from the ones you've given.
+  A hint to pause a group shows only while a click on it would give that very pause.
 
 Press `?` for the keys. Progress stays in the browser. Two tabs that have the same puzzle open show
 the same pauses, and a change in one starts Undo afresh in the other.

@@ -2,6 +2,7 @@
 import ../rules/hints { Hint, hint_for }
 import ../rules/plan { Plan }
 import ./clock
+import ./controls
 import ./game
 
 data Advice { level_index: Int, plan: Plan, hint: Hint }
@@ -11,10 +12,19 @@ var latest: Advice? = none
 // A hint only holds for the puzzle and the plan that it was worked out for.
 pub live hint = if @latest is some(latest)
     and latest.level_index == game.level_index
-    and latest.plan == game.plan {
+    and latest.plan == game.plan
+    and can_be_followed(latest.hint) {
   some(latest.hint)
 } else {
   none
+}
+
+// Once the playhead has moved on or back, picking the group may give some other pause.
+fn can_be_followed(offered: Hint) -> Bool {
+  match offered {
+    :give(pause) => controls.pause_for(pause.parade, pause.group) == pause
+    :take_back(_) => true
+  }
 }
 
 // The playhead goes to where picking the group gives the pause that's meant.
