@@ -54,3 +54,14 @@ test "a drag that the browser cancels lets go of the playhead" {
   tab.point_at(css(".track"), width * 9.5 / 18.0, 10.0)
   expect beat_of(tab) == 2
 }
+
+test "a second finger doesn't take the playhead from the one that's dragging it" {
+  tab = open_tab("/")
+  beat_width = tab.bounding_box(css(".track")).width / 18.0
+  tab.finger_down(css(".track"), 2.5 * beat_width, 50.0)
+  tab.finger_down(css(".track"), 12.5 * beat_width, 50.0, finger: 2)
+  expect beat_of(tab) == 2
+  tab.finger_up(finger: 2)
+  tab.finger_move(css(".track"), 6.5 * beat_width, 50.0)
+  expect beat_of(tab) == 6
+}
