@@ -1,3 +1,4 @@
+import random
 import test_tabs { css, open_tab }
 import ../helpers { beat_of, labels_of, choose_puzzle, verdict_of }
 
@@ -64,4 +65,29 @@ test "a second finger doesn't take the playhead from the one that's dragging it"
   tab.finger_up(finger: 2)
   tab.finger_move(css(".track"), 6.5 * beat_width, 50.0)
   expect beat_of(tab) == 6
+}
+
+test "the playhead follows one finger until that's lifted, whatever the others do" {
+  set_time_limit(120s)
+  tab = open_tab("/")
+  beat_width = tab.bounding_box(css(".track")).width / 18.0
+  var dice = random.new(each(1, 2))
+  var down = Set<Int>(), leader: Int? = none, expected = 0
+  for _ in 0..40 {
+    (finger, beat) = (1 + dice.below(3), dice.below(18))
+    x = (F64(beat) + 0.5) * beat_width
+    if down.add(finger) {
+      tab.finger_down(css(".track"), x, 50.0, finger: finger)
+      if leader is none { leader = finger }
+    } else if dice.below(2) == 0 {
+      tab.finger_move(css(".track"), x, 50.0, finger: finger)
+    } else {
+      tab.finger_up(finger: finger)
+      down.swap_remove(finger)
+      if leader == finger { leader = none }
+    }
+
+    if leader == finger { expected = beat }
+    expect beat_of(tab) == expected
+  }
 }
