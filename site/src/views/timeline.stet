@@ -19,7 +19,7 @@ pub view Timeline() {
     <div
       class="track"
       on.pointerdown={
-        if event.button != 0 { return }
+        if event.button != 0 or (@holder is some(other) and other != event.id) { return }
         @holder = event.id
         seek_to(event)
       }
