@@ -44,3 +44,16 @@ test "the commentary names the groups in a tangle" {
   tab.click("Next tangle")
   expect commentary_of(tab) == "At A, the brass band and the cake are tangled."
 }
+
+test "a long preview doesn't move the map in a narrow window" {
+  tab = open_tab("/")
+  tab.resize(910, 700)
+  choose_puzzle(tab, 8)
+  for _ in 0..3 { tab.click("Pause the train") }
+  tab.hover(css("h1"))
+  before = tab.bounding_box(css("[data-act=train]"))
+  tab.hover("Pause the train")
+  expect commentary_of(tab)
+    == "Pausing the train on beat 8 would hold up the brass band and the whale."
+  expect tab.bounding_box(css("[data-act=train]")) == before
+}
