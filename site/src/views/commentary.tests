@@ -57,3 +57,24 @@ test "a long preview doesn't move the map in a narrow window" {
     == "Pausing the train on beat 8 would hold up the brass band and the whale."
   expect tab.bounding_box(css("[data-act=train]")) == before
 }
+
+// The widths are the ends of each range in style.css.
+test "in a window of any width, pointing at a group moves nothing that can be clicked" {
+  set_time_limit(120s)
+  tab = open_tab("/")
+  choose_puzzle(tab, 11)
+  for _ in 0..3 { tab.click("Pause the whale") }
+  parts = css(".stage, .transport, .track, .groups")
+  for width in [1800, 1101, 1100, 901, 900, 681, 680, 360] {
+    tab.resize(width, 1400)
+    tab.hover(css("h1"))
+    before = tab.bounding_boxes(parts)
+    for (name, words) in [
+      ("whale", "beat 12 would hold up the balloon, the brass band and the train."),
+      ("cake", "beat 4 would hold up nobody else."),
+    ] {
+      tab.hover("Pause the {name}")
+      expect commentary_of(tab).ends_with(words) and tab.bounding_boxes(parts) == before
+    }
+  }
+}
