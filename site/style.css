@@ -91,10 +91,12 @@ body { background: var(--paper); }
   overflow-y: auto;
 }
 
+/* There's always room for the longest preview, so that the map doesn't jump under the pointer. */
 .deck-top {
   display: flex;
   align-items: center;
   gap: 14px;
+  min-height: 2.25rem;
   margin-bottom: 6px;
 }
 
@@ -111,6 +113,11 @@ body { background: var(--paper); }
 
 @keyframes beckon {
   to { outline-offset: 3px; }
+}
+
+/* A preview can take three lines here. */
+@media (min-width: 901px) and (max-width: 1100px) {
+  .deck-top { min-height: 3.375rem; }
 }
 
 /* On a narrow or a low screen, the parts go in one column, and the page scrolls. */
@@ -162,7 +169,7 @@ body { background: var(--paper); }
 
   /* There's always room for two lines, so that the timeline doesn't jump under a finger. */
   .commentary {
-    min-height: 2.4em;
+    min-height: 2.5em;
     font-size: 0.82rem;
     text-align: center;
   }

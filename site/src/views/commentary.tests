@@ -66,8 +66,8 @@ test "in a window of any width, pointing at a group moves nothing that can be cl
   for _ in 0..3 { tab.click("Pause the whale") }
   parts = css(".stage, .transport, .track, .groups")
   for width in [1800, 1101, 1100, 901, 900, 681, 680, 360] {
-    tab.resize(width, 1400)
     tab.hover(css("h1"))
+    tab.resize(width, 1400)
     before = tab.bounding_boxes(parts)
     for (name, words) in [
       ("whale", "beat 12 would hold up the balloon, the brass band and the train."),
