@@ -49,8 +49,9 @@ These hold for any parades and any pauses, and not only for the twelve puzzles.
 
 **Tangles and teeth**
 
-- A route goes through each of its corners, and never skips a square. Every square where routes
-  meet is found as a crossing, including where a route crosses itself.
+- A route goes through each of its corners, never skips a square, and never leaves the straight
+  lines between them. Every square where routes meet is found as a crossing, including where a
+  route crosses itself.
 - The list of tangles has every beat on which two groups share a crossing, once each and in order,
   and nothing else. None can come after the end of the timeline, and two groups can't be on the
   same square of a route without being in that list.
@@ -68,6 +69,8 @@ These hold for any parades and any pauses, and not only for the twelve puzzles.
 **Plans, stars and saving**
 
 - A plan never has more pauses than it's allowed, or the same pause twice.
+- A pause that's moved goes to the nearest of its parade's beats, in the direction asked, on which
+  its group doesn't already pause. The move is refused only if the timeline has no such beat.
 - The rating is three stars for no tangles within par, two for one pause more, one for two more,
   and otherwise none.
 - Recording a result never lowers a puzzle's best, and leaves the other puzzles alone.
@@ -88,7 +91,7 @@ of range, or a show with more pauses than it has room for, is checked at run tim
   fewer" rests on that test and the solver's proof.
 - That hints take back as few pauses as they can, never ask for one of those again, and end in
   three stars.
-- That a route runs straight between its corners, and which beat a moved pause lands on.
+- That a route takes its corners in order, without doubling back.
 - All that's drawn. For all twelve puzzles, page tests compare the timeline's marks and teeth, and
   the map's groups and marks, with the plain board. They do so with no pauses and with one set that
   uses up the allowance, for which they read the map on every beat. The previews, the bubbles and

@@ -74,6 +74,18 @@ pub fn free_beat(
       and if direction == :later { beat > pause.beat } else { beat < pause.beat }
   }
 
+  // It goes no further than it must, and is refused only if there's no free beat that way.
+  claim if 0 < pause.beat <= last_beat {
+    every free in 1..=last_beat {
+      if (free - pause.beat) % parade.tempo == 0 and not pauses.has(Pause { ..pause, beat: free }) {
+        match direction {
+          :later => free <= pause.beat or (result is some(beat) and beat <= free)
+          :earlier => free >= pause.beat or (result is some(beat) and beat >= free)
+        }
+      }
+    }
+  }
+
   stride = if direction == :later { Int(parade.tempo) } else { -Int(parade.tempo) }
   var beat = pause.beat + stride
   while pauses.has(Pause { ..pause, beat }) { beat += stride }

@@ -16,20 +16,42 @@ pub fn route_through(corners: [(Int, Int)]) -> List<Cell> {
     (result[at].x - result[at - 1].x).abs() + (result[at].y - result[at - 1].y).abs() == 1
   }
 
+  // It makes no detours: each square is on a straight line from one corner to the next.
+  claim every cell in result { is_on_a_leg(corners, cell) }
+
   var route = List<Cell>()
   for turn, (x, y) in corners {
     invariant every done in corners[..turn] { route.has(Cell { x: done.0, y: done.1 }) }
+    invariant every cell in route { is_on_a_leg(corners, cell) }
+    invariant if turn == 0 {
+      route.is_empty()
+    } else {
+      route.last() == Cell { x: corners[turn - 1].0, y: corners[turn - 1].1 }
+    }
 
     var at = route.last() else Cell { x, y }
     if route.is_empty() { route.push(at) }
     if at.x != x and at.y != y { panic("streets don't run diagonally") }
     while at.x != x or at.y != y {
+      invariant route.last() == at and is_between(corners[max(turn - 1, 0)], at, (x, y))
+      invariant every cell in route { is_on_a_leg(corners, cell) }
+
       at = Cell { x: at.x + (x - at.x).clamp(-1, 1), y: at.y + (y - at.y).clamp(-1, 1) }
       route.push(at)
     }
   }
 
   route
+}
+
+spec fn is_on_a_leg(corners: [(Int, Int)], cell: Cell) -> Bool {
+  any turn, corner in corners { is_between(corners[max(turn - 1, 0)], cell, corner) }
+}
+
+spec fn is_between(from: (Int, Int), cell: Cell, to: (Int, Int)) -> Bool {
+  (from.0 == to.0 or from.1 == to.1)
+    and min(from.0, to.0) <= cell.x <= max(from.0, to.0)
+    and min(from.1, to.1) <= cell.y <= max(from.1, to.1)
 }
 
 pub spec fn is_on_route(parades: [Parade], spot: Spot) -> Bool {
