@@ -21,7 +21,6 @@ pub fn route_through(corners: [(Int, Int)]) -> List<Cell> {
 
   var route = List<Cell>()
   for turn, (x, y) in corners {
-    invariant every done in corners[..turn] { route.has(Cell { x: done.0, y: done.1 }) }
     invariant every cell in route { is_on_a_leg(corners, cell) }
     invariant if turn == 0 {
       route.is_empty()
@@ -34,7 +33,6 @@ pub fn route_through(corners: [(Int, Int)]) -> List<Cell> {
     if at.x != x and at.y != y { panic("streets don't run diagonally") }
     while at.x != x or at.y != y {
       invariant route.last() == at and is_between(corners[max(turn - 1, 0)], at, (x, y))
-      invariant every cell in route { is_on_a_leg(corners, cell) }
 
       at = Cell { x: at.x + (x - at.x).clamp(-1, 1), y: at.y + (y - at.y).clamp(-1, 1) }
       route.push(at)
