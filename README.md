@@ -9,7 +9,8 @@ pauses, so that they pass through each other like the teeth of combs. There are 
   Pointing at it first shows who would be held up, and where the teeth would go.
 - **Clear every tangle.** The fewest pauses possible win three stars. You may use two more, at a
   star each. A pause can be moved, taken back or undone, and Hint works from the ones you've given.
-  A hint to pause a group shows only while a click on it would give that very pause.
+  A hint to pause a group shows only while a click on it would give that very pause. While a hint
+  shows, its words take the place of the preview's.
 
 Press `?` for the keys. Progress stays in the browser. Two tabs that have the same puzzle open show
 the same pauses, and a change in one starts Undo afresh in the other.
@@ -27,9 +28,17 @@ The town has one clock, which counts whole beats. A parade's own beats are every
 third or fourth of those. On each of them, a group goes one square forward, unless it has been told
 to pause or the group ahead is in the way. Nobody hurries to catch up.
 
-SPEC.md has a group "mark time for a beat". That's taken to mean one of its own parade's beats, so
-a pause lasts longer in a slower parade. Groups in a tangle march on, so that all the later tangles
-can be seen too.
+Groups in a tangle march on, so that all the later tangles can be seen too.
+
+## Questions for the owner
+
+- SPEC.md has a group "mark time for a beat". That's taken to mean one of its own parade's beats, so
+  a pause lasts longer in a slower parade. One beat of the town's clock would need new puzzles.
+- If any part of the saved progress can't be read, as after an edit by hand, the game starts with
+  no stars and says nothing. The old text is kept in the browser under `parades.unread`. Should it
+  tell the player, or keep the puzzles that can be read?
+- Undo is forgotten on a reload or a change of puzzle, so pauses that were cleared just before are
+  gone for good. Should each puzzle keep its Undo, or its best answer?
 
 ## What's proved
 
@@ -82,7 +91,8 @@ These hold for any parades and any pauses, and not only for the twelve puzzles.
 
 They're about the functions in site/src/rules. No proof says that the page passes those the right
 values, or draws what they return. Nor do they show that a call ends, or never panics: an index out
-of range, or a show with more pauses than it has room for, is checked at run time.
+of range, a show with more pauses than it has room for, or a hint for a puzzle that can't be cleared
+at par, is checked at run time.
 
 ## What's only tested
 
@@ -95,7 +105,8 @@ of range, or a show with more pauses than it has room for, is checked at run tim
 - All that's drawn. For all twelve puzzles, page tests compare the timeline's marks and teeth, and
   the map's groups and marks, with the plain board. They do so with no pauses and with one set that
   uses up the allowance, for which they read the map on every beat. The previews, the bubbles and
-  the words are read back on a few puzzles. No test looks at colors, or at what covers what.
+  the words are read back on a few puzzles. One test checks, at eight widths, that a preview moves
+  nothing. No test looks at colors, or at what covers what.
 - All the controls. Page tests play all twelve puzzles to the end, and check after each event that
   every pause in the plan fits its puzzle.
 - Reading and writing the browser's storage, with one tab or two. Page tests check after each event
