@@ -3,14 +3,15 @@
 Two or three parades have been booked through the same streets, each at its own tempo. Add a few
 pauses, so that they pass through each other like the teeth of combs. There are twelve puzzles.
 
-- **Drag along the timeline,** or press Play. Each crossing has a lane. A tooth is one group's time
-  on that crossing, and a red cross is a *tangle*: a beat on which two groups share it.
+- **Drag along the ruler** or a lane's empty parts, or press Play. Each crossing has a lane. A tooth
+  is one group's time on that crossing, and a red mark is a *tangle*: a beat on which two groups
+  share it.
+- **Drag a tooth** into a gap, by mouse or finger, or give it the focus and press Shift+Right or
+  Shift+Left. That gives its group pauses, or takes them back.
 - **Click a group,** on the map or in the roster, and it marks time in place of its next step.
-  Pointing at it first shows who would be held up, and where the teeth would go.
+  Pointing at it first shows who would be held up, and what would become of the teeth and tangles.
 - **Clear every tangle.** The fewest pauses possible win three stars. You may use two more, at a
   star each. A pause can be moved, taken back or undone, and Hint works from the ones you've given.
-  A hint to pause a group shows only while a click on it would give that very pause. While a hint
-  shows, its words take the place of the preview's.
 
 Press `?` for the keys. Progress stays in the browser. Two tabs that have the same puzzle open show
 the same pauses, and a change in one starts Undo afresh in the other.
@@ -28,17 +29,44 @@ The town has one clock, which counts whole beats. A parade's own beats are every
 third or fourth of those. On each of them, a group goes one square forward, unless it has been told
 to pause or the group ahead is in the way. Nobody hurries to catch up.
 
-Groups in a tangle march on, so that all the later tangles can be seen too.
+A pause lasts one of its parade's own beats, so it's longer in a slower parade. Groups in a tangle
+march on, so that all the later tangles can be seen too.
 
-## Questions for the owner
+**Stops.** A tooth's *arrival* is its first beat. Its *stops* are its present arrival, and those
+that these changes give. Where several give the same arrival, the fewest changes are used.
 
-- SPEC.md has a group "mark time for a beat". That's taken to mean one of its own parade's beats, so
-  a pause lasts longer in a slower parade. One beat of the town's clock would need new puzzles.
-- If any part of the saved progress can't be read, as after an edit by hand, the game starts with
-  no stars and says nothing. The old text is kept in the browser under `parades.unread`. Should it
-  tell the player, or keep the puzzles that can be read?
-- Undo is forgotten on a reload or a change of puzzle, so pauses that were cleared just before are
-  gone for good. Should each puzzle keep its Undo, or its best answer?
+- Later: pause its group on the arrival, then on the new arrival, and so on while pauses are left.
+- Earlier: take back its group's own pauses from before the arrival, latest beat first.
+
+**Dragging.**
+
+- A tooth aims at its arrival plus the distance dragged, and snaps to the nearest stop. A tie, to
+  within half a pixel, goes to fewer changes.
+- While it's held, the timeline shows where every tooth would go and which tangles would go and
+  come, and the words count the pauses and tangles. Nothing is saved, and no star is won.
+- Letting go makes just that change, as one step for Undo. Escape, an interrupted touch, or any
+  other change of pauses or puzzle cancels it. A second finger is ignored.
+- A drag or a move by key stops Play, and leaves the playhead where it is. If it clears the last
+  tangle, the show then plays from the start, as after any other change that does.
+- At a tooth's last stop, the words say why it goes no further. If pauses ahead make it late, they
+  name the nearest group whose pauses do, which may not be the one just in front.
+- Where teeth overlap, the lane's upper half picks the upper one, and its lower half the lower.
+- A press on a tooth that moves less than 3 pixels, or 5 by finger, is a tap. It only moves the
+  playhead to the beat that was pressed.
+
+**Hints.** Hint prefers a pause on an arrival. It then lights that tooth, brings it into view and
+names its crossing. A hint to pause a group shows only while a click on the group would give that
+very pause. Its words take the place of those about a group that's pointed at, but not a drag's.
+
+**Zoom.** Each puzzle opens whole, and three steps of zoom reach at least 32 pixels a beat. The
+slider under the lanes pans, as does scrolling sideways, and neither moves the playhead. Zooming, or
+moving the playhead, brings the playhead into view.
+
+## Limits
+
+- If any part of the saved progress can't be read, as after an edit by hand, the game starts afresh
+  and says nothing. The old text is kept in the browser under `parades.unread`.
+- Undo is forgotten on a reload or a change of puzzle.
 
 ## What's proved
 
