@@ -1,5 +1,6 @@
 // A parade's comb at a crossing has a tooth for each group, as wide as the time that it spends
 // there.
+import ./march { march }
 import ./parade { Pause }
 import ./show { Show, never_goes_back }
 import ./streets { Spot }
@@ -34,6 +35,37 @@ pub fn comb_at(town: Town, show: Show, spot: Spot) -> List<Tooth> {
       until: beats_short_of(track, spot.position + groups[group].act.length),
     }
   })
+}
+
+// Says which tooth is meant, whatever the pauses are. The spot is one of the crossing's two.
+pub data ToothId { crossing: Int, spot: Spot, group: Int }
+
+pub fn ToothId.pause_on(self, beat: Int) -> Pause {
+  Pause { parade: @spot.parade, group: @group, beat }
+}
+
+pub fn ToothId.owns(self, pause: Pause) -> Bool {
+  pause.parade == @spot.parade and pause.group == @group
+}
+
+pub fn teeth_of(town: Town) -> List<ToothId> {
+  var teeth = List<ToothId>()
+  for index, crossing in town.crossings {
+    for spot in [crossing.first, crossing.second] {
+      for group in 0..town.parades[spot.parade].groups.size {
+        teeth.push(ToothId { crossing: index, spot, group })
+      }
+    }
+  }
+
+  teeth
+}
+
+// Gives a tooth's first beat, without working out the whole show.
+pub fn arrival_of(town: Town, pauses: [Pause], most_pauses: Size, tooth: ToothId) -> Int {
+  number = tooth.spot.parade
+  tracks = march(town.parades[number], number, pauses, town.last_beat(most_pauses))
+  beats_short_of(tracks[tooth.group], tooth.spot.position)
 }
 
 // Counts the beats before a head reaches a position.

@@ -1,0 +1,86 @@
+// Where a tooth can be moved to, and the pauses that take it there.
+import ./combs { ToothId, arrival_of }
+import ./moves { Direction }
+import ./parade { Pause }
+import ./plan { Plan }
+import ./town { Town }
+
+// A drag is measured in this many parts of a beat.
+pub const parts_per_beat = 1000
+
+pub data Stop { arrival: Int, plan: Plan }
+
+// Lists a tooth's stops in one direction, from its present arrival outward. Each takes more changes
+// than the one before.
+pub fn stops_toward(town: Town, plan: Plan, tooth: ToothId, direction: Direction) -> List<Stop> {
+  var reached = Stop { arrival: arrival_of(town, plan.pauses, plan.allowance, tooth), plan }
+  var stops: List<Stop> = [reached]
+  loop {
+    next = match direction {
+      :later => pause_on_arrival(reached, tooth)
+      :earlier => take_back_latest(reached, tooth)
+    }
+
+    changed = next else break
+    arrival = arrival_of(town, changed.pauses, plan.allowance, tooth)
+    has_moved = arrival != reached.arrival
+    reached = Stop { arrival, plan: changed }
+    if has_moved { stops.push(reached) }
+  }
+
+  stops
+}
+
+fn pause_on_arrival(stop: Stop, tooth: ToothId) -> Plan? {
+  var plan = stop.plan
+  if plan.add(tooth.pause_on(stop.arrival)) { plan } else { none }
+}
+
+fn take_back_latest(stop: Stop, tooth: ToothId) -> Plan? {
+  var plan = stop.plan
+  own = plan.pauses.filter(it => tooth.owns(it) and it.beat < stop.arrival)
+  plan.remove(try plan.pauses.find(try own.max_by(it => it.beat)))
+  plan
+}
+
+// `held_up_by` has a group's place in the tooth's own parade.
+pub type Obstacle = no_pauses_left | no_earlier_pause | held_up_by(Int)
+
+// Says why a tooth goes no further than its last stop in some direction.
+pub fn obstacle_past(town: Town, last: Stop, tooth: ToothId, direction: Direction) -> Obstacle {
+  if direction == :later { return :no_pauses_left }
+
+  // The group just in front may only be passing on a delay, so this looks for the one that paused.
+  for ahead in reverse 0..tooth.group {
+    further_ahead = last.plan.pauses.filter(it => it.group < ahead)
+    if arrival_of(town, further_ahead, last.plan.allowance, tooth) < last.arrival {
+      return :held_up_by(ahead)
+    }
+  }
+
+  :no_earlier_pause
+}
+
+// There's an obstacle if the stop is the last one in the direction of the drag.
+pub data Landing { stop: Stop, obstacle: Obstacle? }
+
+// Gives the stop that a tooth snaps to. `distance` is in parts of a beat, and negative to the left.
+pub fn drag_by(town: Town, plan: Plan, tooth: ToothId, distance: Int) -> Landing {
+  direction = if distance < 0 { Direction.earlier } else { Direction.later }
+  stops = stops_toward(town, plan, tooth, direction)
+  at = nearest(stops, stops[0].arrival * parts_per_beat + distance)
+  is_last = distance != 0 and at == stops.size - 1
+  obstacle = if is_last { some(obstacle_past(town, stops[at], tooth, direction)) } else { none }
+  Landing { stop: stops[at], obstacle }
+}
+
+// A tie goes to the stop that's listed first.
+fn nearest(stops: [Stop], aim: Int) -> Int {
+  misses = stops.map(it => (it.arrival * parts_per_beat - aim).abs())
+  var best = 0
+  for at, miss in misses {
+    if miss < misses[best] { best = at }
+  }
+
+  best
+}
