@@ -116,8 +116,27 @@ body { background: var(--paper); }
 }
 
 /* A preview can take three lines here. */
-@media (min-width: 901px) and (max-width: 1100px) {
+@media (max-width: 1240px) {
   .deck-top { min-height: 3.375rem; }
+}
+
+/* The words go under the buttons, with room kept so that the timeline doesn't jump. */
+@media (max-width: 680px), (min-width: 901px) and (max-width: 1100px) {
+  .deck-top {
+    flex-direction: column;
+    gap: 4px;
+    margin-bottom: 2px;
+  }
+
+  .commentary {
+    min-height: 2.5em;
+    font-size: 0.82rem;
+    text-align: center;
+  }
+}
+
+@media (max-width: 520px) {
+  .commentary { min-height: 3.7em; }
 }
 
 /* On a narrow or a low screen, the parts go in one column, and the page scrolls. */
@@ -160,17 +179,4 @@ body { background: var(--paper); }
   }
 
   .masthead h1 + button { flex: 1 1 0; }
-
-  .deck-top {
-    flex-direction: column;
-    gap: 4px;
-    margin-bottom: 2px;
-  }
-
-  /* There's always room for two lines, so that the timeline doesn't jump under a finger. */
-  .commentary {
-    min-height: 2.5em;
-    font-size: 0.82rem;
-    text-align: center;
-  }
 }

@@ -41,6 +41,7 @@ pub fn tickets_of(tab: BrowserTab) -> List<Text> { tab.texts(css(".ticket .name"
 pub fn choose_puzzle(tab: BrowserTab, number: Int) {
   tab.click("Choose a puzzle")
   tab.click(css(".puzzle:nth-child({number})"))
+  tab.hover(css("h1"))  // Or the mouse might be left pointing at a group.
 }
 
 pub fn commentary_of(tab: BrowserTab) -> Text { tab.texts(css(".commentary")).join("") }

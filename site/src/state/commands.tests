@@ -23,7 +23,8 @@ test "a puzzle can be played from the keyboard" {
   tab = open_tab("/")
   tab.focus("Pause the whale")
   tab.press("tab")
-  expect commentary_of(tab) == "Pausing the cake on beat 2 would hold up nobody else."
+  expect commentary_of(tab)
+    == "Pausing the cake on beat 2 would hold up nobody else. That makes 1 pause and no tangles."
   tab.press("enter")
   expect verdict_of(tab) == "All clear!"
   tab.press("ctrl+z")

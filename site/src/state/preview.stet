@@ -1,6 +1,7 @@
 // The group that the player is pointing at, and what a pause for it would do.
 import ../rules/parade { Pause }
 import ../rules/show { Show }
+import ../rules/tangles { missing_from }
 import ./controls
 import ./game
 
@@ -11,6 +12,11 @@ pub data Trial { pause: Pause, show: Show }
 
 // There's nothing to try once the puzzle is clear, or the pauses have run out.
 pub live trial = if game.stars == 0 and game.plan.spare() > 0 { try_pointed() } else { none }
+
+// The tangles that the trial would clear, and those that it would cause.
+pub live going = missing_from(@tangles, game.show.tangles)
+pub live coming = missing_from(game.show.tangles, @tangles)
+live tangles = if @trial is some(trial) { trial.show.tangles } else { game.show.tangles }
 
 fn try_pointed() -> Trial? {
   (parade, group) = try @pointed

@@ -38,6 +38,15 @@ fn describe_trial(trial: Trial) -> Text {
     .map(group => name_of(pause.parade, group))
   victims = if behind.is_empty() { "nobody else" } else { in_words(behind) }
   "Pausing {name_of(pause.parade, pause.group)} on beat {pause.beat} would hold up {victims}."
+    + " That makes {tally(game.plan.pauses.size + 1, trial.show.tangles.size)}."
+}
+
+fn tally(pauses: Int, tangles: Int) -> Text {
+  "{count_of(pauses, "pause", "pauses")} and {count_of(tangles, "tangle", "tangles")}"
+}
+
+fn count_of(count: Int, one: Str, many: Str) -> Text {
+  if count == 0 { "no {many}" } else { count.with_noun(one, many) }
 }
 
 fn describe_hint(hint: Hint) -> Text {

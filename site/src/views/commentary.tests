@@ -1,12 +1,13 @@
 import test_tabs { css, open_tab }
-import ../helpers { choose_puzzle, commentary_of, tickets_of }
+import ../helpers { choose_puzzle, commentary_of, labels_of, tickets_of, verdict_of }
 
 with test_tabs
 
 test "pointing at a group says who it would hold up, and outlines where the teeth would go" {
   tab = open_tab("/")
   tab.hover("Pause the whale")
-  expect commentary_of(tab) == "Pausing the whale on beat 2 would hold up nobody else."
+  expect commentary_of(tab)
+    == "Pausing the whale on beat 2 would hold up nobody else. That makes 1 pause and 2 tangles."
   expect tab.count(css(".ghost-tooth")) == 1 and tickets_of(tab).is_empty()
 
   // Beats 6 and 7 of 18 start a third of the way along, and take up a ninth.
@@ -14,7 +15,8 @@ test "pointing at a group says who it would hold up, and outlines where the teet
   expect tab.count(css(".ghost-tooth{beats_6_and_7}")) == 1
   tab.click("Pause the whale")
   expect tab.count(css(".tooth.pointed{beats_6_and_7}")) == 1
-  expect commentary_of(tab) == "Pausing the whale on beat 4 would hold up the cake."
+  expect commentary_of(tab)
+    == "Pausing the whale on beat 4 would hold up the cake. That makes 2 pauses and 1 tangle."
   expect tab.count(css(".ghost-tooth")) == 2
 
   tab.hover(css("h1"))
@@ -25,18 +27,32 @@ test "a group that has opened a gap with its own pause isn't held up by the next
   tab = open_tab("/")
   choose_puzzle(tab, 5)
   tab.hover("Pause the castle")
-  expect commentary_of(tab) == "Pausing the castle on beat 1 would hold up the dragon."
+  expect commentary_of(tab)
+    == "Pausing the castle on beat 1 would hold up the dragon. That makes 1 pause and 6 tangles."
 
   // The dragon's pause opens a gap ahead of it, and closes the one behind.
   tab.click("Pause the dragon")
   tab.type("Beat", "3")
   tab.hover("Pause the castle")
-  expect commentary_of(tab) == "Pausing the castle on beat 4 would hold up nobody else."
+  expect commentary_of(tab)
+    == "Pausing the castle on beat 4 would hold up nobody else. That makes 2 pauses and 6 tangles."
   expect tab.count(css(".ghost-tooth")) == 1
   tab.click("Pause the castle")
   expect commentary_of(tab)
-    == "Pausing the castle on beat 5 would hold up the dragon and the elephant."
+    == "Pausing the castle on beat 5 would hold up the dragon and the elephant. That makes 3 pauses and 6 tangles."
   expect tab.count(css(".ghost-tooth")) == 3
+}
+
+test "pointing at a group shows which tangles would go and come" {
+  tab = open_tab("/")
+  tab.hover(css("[data-act=cake]"))
+  expect labels_of(tab, ".mark") == ["Beat 8: Brass band and Cake would no longer tangle"]
+  expect verdict_of(tab) == "1 tangle"
+  tab.hover("Pause the whale")
+  expect labels_of(tab, ".mark")
+    == ["Beat 8: Brass band and Cake tangle", "Beat 7: Brass band and Whale would tangle"]
+  tab.hover(css("h1"))
+  expect labels_of(tab, ".mark") == ["Beat 8: Brass band and Cake tangle"]
 }
 
 test "the commentary names the groups in a tangle" {
@@ -54,7 +70,7 @@ test "a long preview doesn't move the map in a narrow window" {
   before = tab.bounding_box(css("[data-act=train]"))
   tab.hover("Pause the train")
   expect commentary_of(tab)
-    == "Pausing the train on beat 8 would hold up the brass band and the whale."
+    == "Pausing the train on beat 8 would hold up the brass band and the whale. That makes 4 pauses and 9 tangles."
   expect tab.bounding_box(css("[data-act=train]")) == before
 }
 
@@ -65,13 +81,16 @@ test "in a window of any width, pointing at a group moves nothing that can be cl
   choose_puzzle(tab, 11)
   for _ in 0..3 { tab.click("Pause the whale") }
   parts = css(".stage, .transport, .track, .groups")
-  for width in [1800, 1101, 1100, 901, 900, 681, 680, 360] {
+  for width in [1800, 1241, 1240, 1101, 1100, 901, 900, 681, 680, 521, 520, 360] {
     tab.hover(css("h1"))
     tab.resize(width, 1400)
     before = tab.bounding_boxes(parts)
     for (name, words) in [
-      ("whale", "beat 12 would hold up the balloon, the brass band and the train."),
-      ("cake", "beat 4 would hold up nobody else."),
+      (
+        "whale",
+        "beat 12 would hold up the balloon, the brass band and the train. That makes 4 pauses and 16 tangles.",
+      ),
+      ("cake", "beat 4 would hold up nobody else. That makes 4 pauses and 12 tangles."),
     ] {
       tab.hover("Pause the {name}")
       expect commentary_of(tab).ends_with(words) and tab.bounding_boxes(parts) == before

@@ -1,4 +1,5 @@
 .lane {
+  --cross-size: 20px;
   position: relative;
   height: var(--lane-height);
   border-radius: 6px;
@@ -7,7 +8,7 @@
 
 .spine,
 .tooth,
-.tangle {
+.mark {
   position: absolute;
 }
 
@@ -64,31 +65,51 @@
 .upper .ghost-tooth { inset-block: 0 22%; }
 
 /* The red goes behind the portraits, so that it's plain who is tangled. */
-.tangle {
+.mark {
   inset-block: 22%;
   background: var(--tangle);
   box-shadow: inset 0 0 0 0.5px #ffffff80;
 }
 
-/* A cross on each beat goes in front of them, so that it's never hidden and needs no color. */
-.tangle::after {
-  --stroke: transparent calc(50% - 1px), #fff 0 calc(50% + 1px), transparent 0;
-  content: "";
+/* A cross on each beat goes in front of them, so that it's never hidden and needs no color. It
+   keeps within its beat, so where beats are narrow it thins to a stroke. */
+.cross {
+  --face: var(--tangle);
+  --ink: #fff;
   position: absolute;
   z-index: 2;
-  top: 50%;
-  left: 50%;
-  width: clamp(11px, 100%, 20px);
-  aspect-ratio: 1;
-  translate: -50% -50%;
-  border-radius: 50%;
-  background:
-    linear-gradient(45deg, var(--stroke)) center / 50% 50% no-repeat,
-    linear-gradient(-45deg, var(--stroke)) center / 50% 50% no-repeat,
-    var(--tangle);
-  box-shadow: 0 0 0 1px #fff;
+  inset: 0;
+  width: min(100%, var(--cross-size));
+  height: var(--cross-size);
+  margin: auto;
+  border-radius: var(--cross-size);
+  background: var(--face);
+  box-shadow: inset 0 0 0 0.5px var(--ink);
+  container-type: inline-size;
   animation: appear 0.3s ease-out;
 }
+
+@container (min-width: 8px) {
+  .cross::after {
+    --stroke: transparent calc(50% - 1px), var(--ink) 0 calc(50% + 1px), transparent 0;
+    content: "";
+    position: absolute;
+    inset: 0;
+    border: 1px solid var(--ink);
+    border-radius: inherit;
+    background:
+      linear-gradient(45deg, var(--stroke)) center / 50cqw 50cqw no-repeat,
+      linear-gradient(-45deg, var(--stroke)) center / 50cqw 50cqw no-repeat;
+  }
+}
+
+/* A tangle that would go is left as an empty ring, and one that would come is striped. */
+.going { background: color-mix(in oklab, var(--tangle) 14%, transparent); }
+.going .cross { --face: var(--panel); --ink: var(--muted-foreground); }
+.going .cross::after { background: none; }
+
+.coming { background: repeating-linear-gradient(var(--tangle) 0 3px, #fff 0 5px); }
+.coming .cross { --face: var(--outline); }
 
 @keyframes appear {
   from { scale: 0; }
@@ -96,6 +117,6 @@
 
 @media (max-width: 680px) {
   .tooth { border-inline-width: 0.5px; }
-  .tangle { box-shadow: none; }
-  .tangle::after { width: clamp(8px, 100%, 16px); }
+  .mark { box-shadow: none; }
+  .lane { --cross-size: 14px; }
 }

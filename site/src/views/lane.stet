@@ -2,6 +2,7 @@
 import ../art/cast { crossing_letter, team_of }
 import ../rules/combs { comb_at }
 import ../rules/streets { Crossing, Spot }
+import ../rules/tangles { Tangle }
 import ../state/game
 import ../state/preview
 import ./portrait { Portrait }
@@ -10,23 +11,40 @@ import ./portrait { Portrait }
 pub fn percent_of(beats: Int) -> F64 { F64(beats) * 100.0 / F64(game.show.last_beat + 1) }
 
 pub view Lane(index: Int, crossing: Crossing) {
-  town = game.level.town
-
   <div class="lane" role="group" aria-label="Crossing {crossing_letter(index)}">
     <Comb spot={crossing.first} is_upper={true}/>
     <Comb spot={crossing.second} is_upper={false}/>
     for tangle in game.show.tangles if tangle.crossing == index key tangle.beat {
-      first = town.act_of(crossing.first.parade, tangle.first)
-      second = town.act_of(crossing.second.parade, tangle.second)
-      <i
-        class="tangle"
-        role="img"
-        aria-label="Beat {tangle.beat}: {first.title} and {second.title} tangle"
-        style.left="{percent_of(tangle.beat)}%"
-        style.width="{percent_of(1)}%"
-      ></i>
+      <Mark tangle={tangle} fate={if preview.going.has(tangle) { :going } else { :staying }}/>
+    }
+    for tangle in preview.coming if tangle.crossing == index key tangle.beat {
+      <Mark tangle={tangle} fate={:coming}/>
     }
   </div>
+}
+
+// What the preview says will become of a tangle.
+table Fate | classes: Literal | verb: Str {
+  staying  | "tangle"         | "tangle"
+  going    | "tangle going"   | "would no longer tangle"
+  coming   | "coming"         | "would tangle"
+}
+
+view Mark(tangle: Tangle, fate: Fate) {
+  town = game.level.town
+  crossing = town.crossings[tangle.crossing]
+  first = town.act_of(crossing.first.parade, tangle.first)
+  second = town.act_of(crossing.second.parade, tangle.second)
+
+  <i
+    class="mark {fate.classes}"
+    role="img"
+    aria-label="Beat {tangle.beat}: {first.title} and {second.title} {fate.verb}"
+    style.left="{percent_of(tangle.beat)}%"
+    style.width="{percent_of(1)}%"
+  >
+    <b class="cross"></b>
+  </i>
 }
 
 view Comb(spot: Spot, is_upper: Bool) {

@@ -105,3 +105,14 @@ test "every puzzle's marks and teeth are those of a plain board, before and afte
   pauses = scatter_pauses(tab, levels[index])
   expect_lanes(tab, levels[index], pauses)
 }
+
+test "on a phone, the crosses on neighboring beats don't cover each other" {
+  tab = open_tab("/")
+  tab.resize(360, 740)
+  choose_puzzle(tab, 10)
+  crosses = tab.bounding_boxes(css("{lane("A")} .cross"))
+  expect crosses.size == 6 and crosses.all(it => it.width > 2.0)
+  for at in 1..crosses.size {
+    expect crosses[at - 1].x + crosses[at - 1].width <= crosses[at].x
+  }
+}
