@@ -72,3 +72,55 @@ pub fn scatter_pauses(tab: BrowserTab, level: Level) -> List<Pause> {
 pub fn last_beat_of(tab: BrowserTab) -> Int {
   tab.attribute("Beat", "max")?.to_int() else panic("the timeline has no end")
 }
+
+pub fn beat_width_of(tab: BrowserTab) -> F64 {
+  tab.bounding_box(css(".track")).width / F64(last_beat_of(tab) + 1)
+}
+
+// The first and last beats that each match is drawn over, as the browser has laid it out.
+pub fn spans_of(tab: BrowserTab, selector: Str) -> List<(Int, Int)> {
+  if tab.count(css(selector)) == 0 { return [] }
+  track = tab.bounding_box(css(".track"))
+  beat_width = track.width / F64(last_beat_of(tab) + 1)
+  tab.bounding_boxes(css(selector)).map(
+    box => (
+      beat_at(box.x - track.x, beat_width),
+      beat_at(box.x + box.width - track.x, beat_width) - 1,
+    )
+  )
+}
+
+fn beat_at(x: F64, beat_width: F64) -> Int {
+  beat = (x / beat_width).round()
+  expect (x - beat * beat_width).abs() < 1.0
+  beat.to_int() else panic("not on the timeline")
+}
+
+pub fn span_of(tab: BrowserTab, selector: Str) -> (Int, Int) {
+  [span] = spans_of(tab, selector) else panic("{selector} should match once")
+  span
+}
+
+pub fn tangled_beats(tab: BrowserTab) -> List<Int> { spans_of(tab, ".tangle").map(it => it.0).sorted() }
+
+pub fn lane(letter: Str) -> Text { "[aria-label='Crossing {letter}']" }
+
+pub fn tooth(letter: Str, title: Str, side: Str = "") -> Text {
+  "{lane(letter)} .comb{side} > .tooth[aria-label^='{title},']"
+}
+
+// Presses the mouse on the middle of a tooth's first beat.
+pub fn hold_tooth(tab: BrowserTab, selector: Str) {
+  tab.point_at(css(selector), beat_width_of(tab) / 2.0, tab.bounding_box(css(selector)).height / 2.0)
+  tab.pointer_down()
+}
+
+pub fn pull_to(tab: BrowserTab, beat: Int) {
+  tab.point_at(css(".track"), (F64(beat) + 0.5) * beat_width_of(tab), 60.0)
+}
+
+pub fn drag_tooth(tab: BrowserTab, selector: Str, beat: Int) {
+  hold_tooth(tab, selector)
+  pull_to(tab, beat)
+  tab.pointer_up()
+}

@@ -3,6 +3,7 @@ import ../rules/hints { Hint, hint_for }
 import ../rules/plan { Plan }
 import ./clock
 import ./controls
+import ./dragging
 import ./game
 
 data Advice { level_index: Int, plan: Plan, hint: Hint }
@@ -30,6 +31,7 @@ fn can_be_followed(offered: Hint) -> Bool {
 // The playhead goes to where picking the group gives the pause that's meant.
 pub fn ask() {
   found = hint_for(game.level, game.plan.pauses) else return
+  dragging.forget_refusal()
   @latest = Advice { level_index: game.level_index, plan: game.plan, hint: found }
   if found is :give(pause) { clock.seek(pause.beat - 1) }
 }

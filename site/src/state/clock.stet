@@ -15,8 +15,10 @@ const glide_ms = 55.0
 // A town of slow parades is played faster, so that it doesn't drag.
 live beat_length = 130ms + 170ms / (game.level.town.parades.map(it => Int(it.tempo)).min() else 1)
 
+pub fn stop() { @is_playing = false }
+
 pub fn seek(wanted: Int) {
-  @is_playing = false
+  stop()
   @beat = wanted.clamp(0, game.show.last_beat)
 }
 

@@ -2,10 +2,11 @@
 import widgets/shortcuts { Command }
 import ./advice
 import ./clock
+import ./dragging
 import ./game
 import ./speaker
 
-pub type Action = play | back | forward | start | next_tangle | hint | undo | redo | sound | help
+pub type Action = play | back | forward | start | next_tangle | cancel_drag | hint | undo | redo | sound | help
 
 pub const commands: List<Command<Action>> = [
   Command { id: :play, label: "Play or stop", keys: "p" },
@@ -13,6 +14,7 @@ pub const commands: List<Command<Action>> = [
   Command { id: :forward, label: "Next beat", keys: "right" },
   Command { id: :start, label: "Back to the start", keys: "home" },
   Command { id: :next_tangle, label: "Next tangle", keys: "t" },
+  Command { id: :cancel_drag, label: "Cancel a drag", keys: "escape" },
   Command { id: :hint, label: "Hint", keys: "h" },
   Command { id: :undo, label: "Undo", keys: "mod+z" },
   Command { id: :redo, label: "Redo", keys: "mod+shift+z" },
@@ -23,7 +25,10 @@ pub const commands: List<Command<Action>> = [
 pub var shows_help = false
 var listener = shortcuts.Listener()
 
-pub fn set_help(is_shown: Bool) { @shows_help = is_shown }
+pub fn set_help(is_shown: Bool) {
+  dragging.let_go()  // The dialog would hide the preview, and take Escape.
+  @shows_help = is_shown
+}
 
 pub fn press(key: KeyEvent) {
   chosen = @listener.press(key, commands) else return
@@ -33,6 +38,7 @@ pub fn press(key: KeyEvent) {
     :forward => clock.seek(clock.beat + 1)
     :start => clock.seek(0)
     :next_tangle => clock.seek_next_tangle()
+    :cancel_drag => dragging.cancel_drag()
     :hint => advice.ask()
     :undo => game.undo_change()
     :redo => game.redo_change()

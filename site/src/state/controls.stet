@@ -3,6 +3,7 @@ import widgets/toasts
 import ../rules/moves { next_step }
 import ../rules/parade { Pause }
 import ./clock
+import ./dragging
 import ./game
 import ./preview
 
@@ -23,6 +24,8 @@ pub fn mark_time(parade: Int, group: Int) {
 
 pub fn open_puzzle(index: Int) {
   preview.look_away()
+  dragging.let_go()
+  dragging.forget_refusal()
   clock.rewind()
   game.open(index)
 }

@@ -78,6 +78,8 @@ pub fn add_pause(pause: Pause) {
 
 pub fn remove_pause(index: Int) { change_plan(it => it.remove(index)) }
 
+pub fn set_plan(wanted: Plan) { change_plan(it => it = wanted) }
+
 pub fn clear_pauses() { change_plan(it => it = Plan(it.allowance)) }
 
 pub fn shifted_beat(pause: Pause, direction: Direction) -> Int? {

@@ -1,8 +1,9 @@
-// The group that the player is pointing at, and what a pause for it would do.
+// What would happen if the player let go of a tooth, or paused the group that's pointed at.
 import ../rules/parade { Pause }
 import ../rules/show { Show }
 import ../rules/tangles { missing_from }
 import ./controls
+import ./dragging
 import ./game
 
 // This is a parade's number and one of its groups'.
@@ -13,10 +14,15 @@ pub data Trial { pause: Pause, show: Show }
 // There's nothing to try once the puzzle is clear, or the pauses have run out.
 pub live trial = if game.stars == 0 and game.plan.spare() > 0 { try_pointed() } else { none }
 
-// The tangles that the trial would clear, and those that it would cause.
-pub live going = missing_from(@tangles, game.show.tangles)
-pub live coming = missing_from(game.show.tangles, @tangles)
-live tangles = if @trial is some(trial) { trial.show.tangles } else { game.show.tangles }
+// The show that letting go of the tooth would give.
+live dragged_show = dragging.drag.map(it => Show(game.level.town, it.landing.stop.plan.pauses, game.plan.allowance))
+
+// The show that's previewed, or else the present one.
+pub live show = if @dragged_show is some(dragged) { dragged } else if @trial is some(trial) { trial.show } else { game.show }
+
+// The tangles that the preview would clear, and those that it would cause.
+pub live going = missing_from(@show.tangles, game.show.tangles)
+pub live coming = missing_from(game.show.tangles, @show.tangles)
 
 fn try_pointed() -> Trial? {
   (parade, group) = try @pointed
@@ -26,6 +32,9 @@ fn try_pointed() -> Trial? {
 
 pub fn is_pointed_at(parade: Int, group: Int) -> Bool { @pointed == some((parade, group)) }
 
-pub fn point_at(parade: Int, group: Int) { @pointed = (parade, group) }
+pub fn point_at(parade: Int, group: Int) {
+  dragging.forget_refusal()
+  @pointed = (parade, group)
+}
 
 pub fn look_away() { @pointed = none }

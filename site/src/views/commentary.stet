@@ -1,10 +1,13 @@
 // A line above the timeline, which says whatever is most useful at the moment.
 import ../art/cast { crossing_letter }
+import ../rules/combs { ToothId }
 import ../rules/hints { Hint }
 import ../rules/moves { delayed_groups }
+import ../rules/stops { Obstacle }
 import ../rules/tangles { Tangle }
 import ../state/advice
 import ../state/clock
+import ../state/dragging { Drag }
 import ../state/game
 import ../state/preview { Trial }
 
@@ -12,8 +15,14 @@ pub view Commentary() {
   live tangles = game.show.tangles.filter(it => it.beat == clock.beat)
 
   <p class="commentary">
-    // A hint comes first, since the player asked for it.
-    if advice.hint is some(hint) {
+    if dragging.drag is some(drag) {
+      {describe_drag(drag)}
+    } else if dragging.refusal is some((tooth, obstacle)) {
+      <b role="alert">
+        "{subject(tooth)} can go no further. {describe_obstacle(tooth, obstacle)}"
+      </b>
+    } else if advice.hint is some(hint) {
+      // This comes before the rest, since the player asked for it.
       <b role="alert">{describe_hint(hint)}</b>
     } else if preview.trial is some(trial) {
       {describe_trial(trial)}
@@ -29,6 +38,26 @@ pub view Commentary() {
 
 fn name_of(parade: Int, group: Int) -> Text {
   game.level.town.act_of(parade, group).name_in_sentence()
+}
+
+fn subject(tooth: ToothId) -> Text {
+  "The {game.level.town.act_of(tooth.spot.parade, tooth.group).title.lower_ascii()}"
+}
+
+fn describe_drag(drag: Drag) -> Text {
+  (tooth, stop) = (drag.tooth, drag.landing.stop)
+  outcome = "{subject(tooth)} would arrive on beat {stop.arrival},"
+    + " with {tally(stop.plan.pauses.size, preview.show.tangles.size)}."
+  obstacle = drag.landing.obstacle else return outcome
+  "{outcome} {describe_obstacle(tooth, obstacle)}"
+}
+
+fn describe_obstacle(tooth: ToothId, obstacle: Obstacle) -> Text {
+  match obstacle {
+    :no_pauses_left => "No pauses are left."
+    :no_earlier_pause => "The group has no earlier pause of its own."
+    :held_up_by(ahead) => "The group is held up by {name_of(tooth.spot.parade, ahead)}."
+  }
 }
 
 fn describe_trial(trial: Trial) -> Text {

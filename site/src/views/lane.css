@@ -32,6 +32,8 @@
   border-block-width: 1.5px 5px;
   border-radius: 8px 8px 0 0;
   background: color-mix(in oklab, var(--team) 50%, white);
+  cursor: grab;
+  touch-action: none;
 }
 
 .upper .spine,
@@ -45,7 +47,27 @@
   border-radius: 0 0 8px 8px;
 }
 
-.tooth.pointed { background: var(--team); }
+/* The lower comb is drawn over the upper, so this wins back the lane's upper half. */
+.upper .tooth::before {
+  content: "";
+  position: absolute;
+  z-index: 1;
+  inset: -5px -1px auto;
+  height: calc(var(--lane-height) / 2);
+}
+
+/* A press goes through these to the tooth. */
+.spine,
+.mark,
+.ghost-tooth,
+.tooth :global(svg) {
+  pointer-events: none;
+}
+
+.tooth.pointed,
+.tooth.held {
+  background: var(--team);
+}
 
 .tooth :global(svg) {
   z-index: 1;

@@ -1,8 +1,9 @@
 // One crossing on the timeline: a comb from above, a comb from below, and marks where they clash.
 import ../art/cast { crossing_letter, team_of }
-import ../rules/combs { comb_at }
+import ../rules/combs { Tooth, ToothId, comb_at }
 import ../rules/streets { Crossing, Spot }
 import ../rules/tangles { Tangle }
+import ../state/dragging
 import ../state/game
 import ../state/preview
 import ./portrait { Portrait }
@@ -12,8 +13,8 @@ pub fn percent_of(beats: Int) -> F64 { F64(beats) * 100.0 / F64(game.show.last_b
 
 pub view Lane(index: Int, crossing: Crossing) {
   <div class="lane" role="group" aria-label="Crossing {crossing_letter(index)}">
-    <Comb spot={crossing.first} is_upper={true}/>
-    <Comb spot={crossing.second} is_upper={false}/>
+    <Comb crossing={index} spot={crossing.first} is_upper={true}/>
+    <Comb crossing={index} spot={crossing.second} is_upper={false}/>
     for tangle in game.show.tangles if tangle.crossing == index key tangle.beat {
       <Mark tangle={tangle} fate={if preview.going.has(tangle) { :going } else { :staying }}/>
     }
@@ -47,8 +48,10 @@ view Mark(tangle: Tangle, fate: Fate) {
   </i>
 }
 
-view Comb(spot: Spot, is_upper: Bool) {
-  teeth = comb_at(game.level.town, game.show, spot)
+view Comb(crossing: Int, spot: Spot, is_upper: Bool) {
+  present = comb_at(game.level.town, game.show, spot)
+  previewed = comb_at(game.level.town, preview.show, spot)
+  teeth = if dragging.drag is none { present } else { previewed }
   from = teeth[0].from
   until = teeth[teeth.size - 1].until
 
@@ -59,29 +62,32 @@ view Comb(spot: Spot, is_upper: Bool) {
       style.width="{percent_of(until - from)}%"
     ></div>
     for tooth in teeth key tooth.group {
-      act = game.level.town.act_of(spot.parade, tooth.group)
+      <MovableTooth id={ToothId { crossing, spot, group: tooth.group }} tooth={tooth}/>
+    }
+    // An outline shows where a tooth would go. In a drag, the tooth itself goes there too.
+    for ghost in previewed if ghost != present[ghost.group] key ghost.group {
       <div
-        class="tooth"
-        class.pointed={preview.is_pointed_at(spot.parade, tooth.group)}
-        role="img"
-        aria-label="{act.title}, from beat {tooth.from} to {tooth.until - 1}"
-        style.left="{percent_of(tooth.from)}%"
-        style.width="{percent_of(tooth.until - tooth.from)}%"
-      >
-        <Portrait act={act}/>
-      </div>
+        class="ghost-tooth"
+        style.left="{percent_of(ghost.from)}%"
+        style.width="{percent_of(ghost.until - ghost.from)}%"
+      ></div>
     }
-    // An outline shows where a tooth would go, if the group that's pointed at were to pause.
-    if preview.trial is some(trial) {
-      for ghost in comb_at(game.level.town, trial.show, spot)
-          if ghost != teeth[ghost.group]
-          key ghost.group {
-        <div
-          class="ghost-tooth"
-          style.left="{percent_of(ghost.from)}%"
-          style.width="{percent_of(ghost.until - ghost.from)}%"
-        ></div>
-      }
-    }
+  </div>
+}
+
+view MovableTooth(id: ToothId, tooth: Tooth) {
+  act = game.level.town.act_of(id.spot.parade, id.group)
+
+  <div
+    class="tooth"
+    class.pointed={preview.is_pointed_at(id.spot.parade, id.group)}
+    class.held={dragging.drag?.tooth == id}
+    role="img"
+    aria-label="{act.title}, from beat {tooth.from} to {tooth.until - 1}"
+    style.left="{percent_of(tooth.from)}%"
+    style.width="{percent_of(tooth.until - tooth.from)}%"
+    on.pointerdown={dragging.note_tooth(id)}
+  >
+    <Portrait act={act}/>
   </div>
 }

@@ -1,5 +1,5 @@
 import test_tabs { BrowserTab, css, open_tab }
-import ../helpers { choose_puzzle, labels_of, last_beat_of, scatter_pauses, verdict_of }
+import ../helpers { choose_puzzle, labels_of, lane, last_beat_of, scatter_pauses, spans_of, verdict_of }
 import ../rules/board { Piece, clashes_in, play_out }
 import ../rules/level { Level }
 import ../rules/levels { levels }
@@ -7,8 +7,6 @@ import ../rules/parade { Pause }
 import ../rules/streets { cell_at }
 
 with test_tabs
-
-fn lane(letter: Str) -> Text { "[aria-label='Crossing {letter}']" }
 
 test "a route that crosses itself has a lane, with its own parade on both sides" {
   tab = open_tab("/")
@@ -26,25 +24,6 @@ test "two crossings that are tangled on one beat each have a mark, and both are 
   expect labels_of(tab, "{lane("D")} .tangle")
     == ["Beat 19: Whale and Drummers tangle", "Beat 20: Whale and Drummers tangle"]
   expect verdict_of(tab) == "8 tangles"
-}
-
-// The first and last beats that each match is drawn over, as the browser has laid it out.
-fn spans_of(tab: BrowserTab, selector: Str) -> List<(Int, Int)> {
-  if tab.count(css(selector)) == 0 { return [] }
-  track = tab.bounding_box(css(".track"))
-  beat_width = track.width / F64(last_beat_of(tab) + 1)
-  tab.bounding_boxes(css(selector)).map(
-    box => (
-      beat_at(box.x - track.x, beat_width),
-      beat_at(box.x + box.width - track.x, beat_width) - 1,
-    )
-  )
-}
-
-fn beat_at(x: F64, beat_width: F64) -> Int {
-  beat = (x / beat_width).round()
-  expect (x - beat * beat_width).abs() < 1.0
-  beat.to_int() else panic("not on the timeline")
 }
 
 fn title_of(level: Level, piece: Piece) -> Text {

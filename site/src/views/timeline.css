@@ -39,6 +39,8 @@
   touch-action: pan-y;
 }
 
+.track.dragging { cursor: grabbing; }
+
 .ruler {
   position: relative;
   height: var(--ruler-height);

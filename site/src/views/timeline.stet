@@ -1,13 +1,11 @@
-// The whole show from left to right, with a lane for each crossing. Dragging along it picks a beat.
+// The whole show from left to right, with a lane for each crossing.
 import ../art/cast { crossing_letter, team_of }
 import ../state/clock
+import ../state/dragging
 import ../state/game
 import ./lane { Lane, percent_of }
 
 pub view Timeline() {
-  // The pointer that's dragging the playhead, so that a second finger doesn't fight it.
-  var holder: Int? = none
-
   <div class="timeline" style.--lanes={game.level.town.crossings.size}>
     <div class="letters" aria-hidden="true">
       for index in 0..game.level.town.crossings.size {
@@ -18,14 +16,11 @@ pub view Timeline() {
     </div>
     <div
       class="track"
-      on.pointerdown={
-        if event.button != 0 or (@holder is some(other) and other != event.id) { return }
-        @holder = event.id
-        seek_to(event)
-      }
-      on.pointermove={if @holder == event.id { seek_to(event) }}
-      on.pointerup={if @holder == event.id { @holder = none }}
-      on.pointercancel={if @holder == event.id { @holder = none }}
+      class.dragging={dragging.drag is not none}
+      on.pointerdown={dragging.press(event)}
+      on.pointermove={dragging.move(event)}
+      on.pointerup={dragging.lift(event)}
+      on.pointercancel={dragging.interrupt(event)}
     >
       <input
         class="sr-only"
@@ -50,11 +45,6 @@ pub view Timeline() {
       </div>
     </div>
   </div>
-}
-
-fn seek_to(event: PointerEvent) {
-  beats = F64(game.show.last_beat + 1)
-  clock.seek((event.x / event.width * beats).floor().to_int_clamped(0, game.show.last_beat))
 }
 
 view Ruler() {

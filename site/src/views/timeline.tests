@@ -77,10 +77,10 @@ test "the playhead follows one finger until that's lifted, whatever the others d
     (finger, beat) = (1 + dice.below(3), dice.below(18))
     x = (F64(beat) + 0.5) * beat_width
     if down.add(finger) {
-      tab.finger_down(css(".track"), x, 50.0, finger: finger)
+      tab.finger_down(css(".track"), x, 10.0, finger: finger)
       if leader is none { leader = finger }
     } else if dice.below(2) == 0 {
-      tab.finger_move(css(".track"), x, 50.0, finger: finger)
+      tab.finger_move(css(".track"), x, 10.0, finger: finger)
     } else {
       tab.finger_up(finger: finger)
       down.swap_remove(finger)

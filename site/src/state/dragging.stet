@@ -1,0 +1,114 @@
+// The pointer that's down on the timeline, which holds either the playhead or a tooth.
+import ../rules/combs { ToothId }
+import ../rules/stops { Landing, Obstacle, drag_by, parts_per_beat }
+import ./clock
+import ./game
+
+// `pressed_at` is in beats, so it holds if the timeline moves under the pointer. `distance` is in
+// parts of a beat, and is none while the press may still be a tap.
+data Grip { tooth: ToothId, pressed_at: F64, pressed_y: F64, distance: Int? = none }
+
+pub data Drag { tooth: ToothId, landing: Landing }
+
+// Only this pointer is heard, so that a second finger doesn't fight it.
+var holder: Int? = none
+var grip: Grip? = none
+
+// A tooth hears of a press just before the track does.
+var pressed_tooth: ToothId? = none
+
+// Why the last tooth that the player tried stayed where it was.
+pub var refusal: (ToothId, Obstacle)? = none
+
+pub live drag = if @grip is some(grip) and grip.distance is some(distance) {
+  some(Drag {
+    tooth: grip.tooth,
+    landing: drag_by(game.level.town, game.plan, grip.tooth, distance),
+  })
+} else {
+  none
+}
+
+// The change may come from a key, or from another tab.
+task cancel_on_change {
+  restart on game.plan
+
+  cancel_drag()
+}
+
+task forget_refusal_on_moving_on {
+  restart on game.plan, clock.beat
+
+  forget_refusal()
+}
+
+pub fn forget_refusal() { @refusal = none }
+
+pub fn note_tooth(tooth: ToothId) { @pressed_tooth = tooth }
+
+// This and the next three take the track's events.
+pub fn press(event: PointerEvent) {
+  pressed = @pressed_tooth.take()
+  if event.button != 0 or (@holder is some(other) and other != event.id) { return }
+  @holder = event.id
+  @grip = pressed.map(tooth => Grip {
+    tooth,
+    pressed_at: event.x / beat_width(event),
+    pressed_y: event.y,
+  })
+
+  forget_refusal()
+  if pressed is none { seek_to(event.x / beat_width(event)) } else { clock.stop() }
+}
+
+pub fn move(event: PointerEvent) {
+  if @holder != event.id { return }
+  held = @grip else {
+    seek_to(event.x / beat_width(event))
+    return
+  }
+
+  pixels = event.x - held.pressed_at * beat_width(event)
+  wobble = if event.touch { 5.0 } else { 3.0 }
+  if held.distance is none and max(pixels.abs(), (event.y - held.pressed_y).abs()) < wobble {
+    return
+  }
+
+  // Half a pixel is taken off, so that a pointer's rounding can't break a tie the wrong way.
+  parts = (pixels - pixels.clamp(-0.5, 0.5)) / beat_width(event) * F64(parts_per_beat)
+  @grip = Grip { ..held, distance: parts.round().to_int() else panic("the track has a width") }
+}
+
+pub fn lift(event: PointerEvent) {
+  if @holder != event.id { return }
+  if @drag is some(Drag { tooth, landing }) {
+    if landing.stop.plan != game.plan {
+      game.set_plan(landing.stop.plan)
+    } else if landing.obstacle is some(obstacle) {
+      @refusal = (tooth, obstacle)
+    }
+  } else if @grip is some(held) {
+    seek_to(held.pressed_at)
+  }
+
+  let_go()
+}
+
+pub fn interrupt(event: PointerEvent) {
+  if @holder == event.id { let_go() }
+}
+
+pub fn cancel_drag() {
+  if @grip is not none { let_go() }
+}
+
+pub fn let_go() {
+  @holder = none
+  @grip = none
+}
+
+fn beat_width(event: PointerEvent) -> F64 { event.width / F64(game.show.last_beat + 1) }
+
+fn seek_to(beats: F64) {
+  clock.seek(beats.floor().to_int_clamped(0, game.show.last_beat))
+}
