@@ -5,7 +5,7 @@ import ./town { Town }
 pub const levels: List<Level> = [
   Level {
     name: "Opening Day",
-    tip: "The cake is about to meet the brass band. Click the cake to make it mark time.",
+    tip: "The cake is about to meet the brass band. Drag its tooth to the right, into the gap.",
     par: 1,
     town: Town([
       book(tempo: 1, corners: [(0, 7), (20, 7)], lineup: [(:major, 10), (:brass, 6), (:ducks, 1)]),

@@ -1,12 +1,25 @@
 // The keyboard's shortcuts. The help lists them from here, so the two can't disagree.
 import widgets/shortcuts { Command }
+import ../rules/combs { ToothId }
+import ../rules/moves { Direction }
 import ./advice
 import ./clock
 import ./dragging
 import ./game
 import ./speaker
 
-pub type Action = play | back | forward | start | next_tangle | cancel_drag | hint | undo | redo | sound | help
+pub type Action =
+  | play
+  | back
+  | forward
+  | start
+  | next_tangle
+  | cancel_drag
+  | hint
+  | undo
+  | redo
+  | sound
+  | help
 
 pub const commands: List<Command<Action>> = [
   Command { id: :play, label: "Play or stop", keys: "p" },
@@ -22,12 +35,24 @@ pub const commands: List<Command<Action>> = [
   Command { id: :help, label: "How to play", keys: "?" },
 ]
 
+// These work on the tooth that has the focus.
+pub const tooth_commands: List<Command<Direction>> = [
+  Command { id: :later, label: "Move the focused tooth a stop later", keys: "shift+right" },
+  Command { id: :earlier, label: "Move it a stop earlier", keys: "shift+left" },
+]
+
 pub var shows_help = false
 var listener = shortcuts.Listener()
 
 pub fn set_help(is_shown: Bool) {
   dragging.let_go()  // The dialog would hide the preview, and take Escape.
   @shows_help = is_shown
+}
+
+pub fn press_on_tooth(tooth: ToothId, key: KeyEvent) {
+  direction = @listener.press(key, tooth_commands) else return
+  dragging.nudge(tooth, direction)
+  speaker.wake()
 }
 
 pub fn press(key: KeyEvent) {

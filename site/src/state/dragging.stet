@@ -1,8 +1,10 @@
-// The pointer that's down on the timeline, which holds either the playhead or a tooth.
+// Moving things along the timeline. A pointer holds either the playhead or a tooth.
 import ../rules/combs { ToothId }
-import ../rules/stops { Landing, Obstacle, drag_by, parts_per_beat }
+import ../rules/moves { Direction }
+import ../rules/stops { Landing, Obstacle, drag_by, obstacle_past, parts_per_beat, stops_toward }
 import ./clock
 import ./game
+import ./speaker
 
 // `pressed_at` is in beats, so it holds if the timeline moves under the pointer. `distance` is in
 // parts of a beat, and is none while the press may still be a tap.
@@ -91,6 +93,7 @@ pub fn lift(event: PointerEvent) {
     seek_to(held.pressed_at)
   }
 
+  speaker.wake()  // No click follows a finger's drag.
   let_go()
 }
 
@@ -105,6 +108,17 @@ pub fn cancel_drag() {
 pub fn let_go() {
   @holder = none
   @grip = none
+}
+
+// Moves a tooth one stop, for the keyboard.
+pub fn nudge(tooth: ToothId, direction: Direction) {
+  clock.stop()
+  stops = stops_toward(game.level.town, game.plan, tooth, direction)
+  if stops.get(1) is some(next) {
+    game.set_plan(next.plan)
+  } else {
+    @refusal = (tooth, obstacle_past(game.level.town, stops[0], tooth, direction))
+  }
 }
 
 fn beat_width(event: PointerEvent) -> F64 { event.width / F64(game.show.last_beat + 1) }

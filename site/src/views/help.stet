@@ -6,8 +6,12 @@ import ../state/commands
 pub view Instructions() {
   <ol>
     <li>
-      <b>"Drag along the timeline"</b>
-      " to march the parades. Each tooth is one group’s time on a crossing, and each red cross is a tangle: a beat on which two groups share it."
+      <b>"Drag along the ruler"</b>
+      " to march the parades. Each tooth is one group’s time on a crossing, and each red mark is a tangle: a beat on which two groups share it."
+    </li>
+    <li>
+      <b>"Drag a tooth"</b>
+      " into a gap. Going right gives its group pauses, and going left takes them back."
     </li>
     <li>
       <b>"Click a group"</b>
@@ -24,7 +28,10 @@ pub view HelpDialog() {
     <p>
       "Nobody ever hurries, so a group that misses a step is late for every crossing that’s still ahead of it. On the map, a pause sign is a group that’s marking time, and three dots are one that’s held up."
     </p>
-    <div class="keys"><shortcuts.Sheet commands={commands.commands}/></div>
+    <div class="keys">
+      <shortcuts.Sheet commands={commands.tooth_commands}/>
+      <shortcuts.Sheet commands={commands.commands}/>
+    </div>
     <footer><button class="primary" on.click={commands.set_help(false)}>"Got it"</button></footer>
   </dialog.Dialog>
 }

@@ -69,6 +69,19 @@
   background: var(--team);
 }
 
+/* The ring is drawn apart from the tooth, so that the other comb can't cover it. */
+.tooth:focus-visible { outline: none; }
+
+.tooth:focus-visible::after {
+  content: "";
+  position: absolute;
+  z-index: 4;
+  inset: -2px -1px;
+  border-radius: 4px;
+  outline: 3px solid var(--ring);
+  pointer-events: none;
+}
+
 .tooth :global(svg) {
   z-index: 1;
   flex: none;

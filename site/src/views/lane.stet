@@ -3,6 +3,7 @@ import ../art/cast { crossing_letter, team_of }
 import ../rules/combs { Tooth, ToothId, comb_at }
 import ../rules/streets { Crossing, Spot }
 import ../rules/tangles { Tangle }
+import ../state/commands
 import ../state/dragging
 import ../state/game
 import ../state/preview
@@ -82,11 +83,16 @@ view MovableTooth(id: ToothId, tooth: Tooth) {
     class="tooth"
     class.pointed={preview.is_pointed_at(id.spot.parade, id.group)}
     class.held={dragging.drag?.tooth == id}
-    role="img"
+    role="slider"
+    tabindex="0"
     aria-label="{act.title}, from beat {tooth.from} to {tooth.until - 1}"
+    aria-valuenow={tooth.from}
+    aria-valuemax={game.show.last_beat}
+    aria-keyshortcuts="Shift+ArrowRight Shift+ArrowLeft"
     style.left="{percent_of(tooth.from)}%"
     style.width="{percent_of(tooth.until - tooth.from)}%"
     on.pointerdown={dragging.note_tooth(id)}
+    on.keydown={commands.press_on_tooth(id, event)}
   >
     <Portrait act={act}/>
   </div>
