@@ -15,6 +15,7 @@ import ./views/timeline { Timeline }
 import ./views/town_map { TownMap }
 import ./views/transport { Transport }
 import ./views/verdict { Verdict }
+import ./views/zoom_bar { ZoomBar }
 
 view Page() {
   <div
@@ -34,6 +35,7 @@ view Page() {
       <section class="deck panel" aria-label="Timeline">
         <div class="deck-top"><Transport/><Commentary/></div>
         <Timeline/>
+        <ZoomBar/>
       </section>
       <div class="clipboard">
         <Verdict/>

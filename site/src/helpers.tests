@@ -1,5 +1,5 @@
 // Ways for the page's tests to read it.
-import test_tabs { BrowserTab, css, wait }
+import test_tabs { BrowserTab, css, open_blank_tab, wait }
 import ./rules/board { play_out }
 import ./rules/level { Level }
 import ./rules/parade { Pause }
@@ -123,4 +123,22 @@ pub fn drag_tooth(tab: BrowserTab, selector: Str, beat: Int) {
   hold_tooth(tab, selector)
   pull_to(tab, beat)
   tab.pointer_up()
+}
+
+pub fn open_phone(width: Int, height: Int) -> BrowserTab {
+  tab = open_blank_tab()
+  tab.add_touch_screen()
+  tab.resize(width, height)
+  tab.visit("/")
+  tab
+}
+
+pub fn zoom_fully(tab: BrowserTab) {
+  while tab.is_enabled("Zoom in") { tab.click("Zoom in") }
+}
+
+// Whether all of an element is between the sides of the timeline's frame.
+pub fn is_in_view(tab: BrowserTab, selector: Str) -> Bool {
+  (frame, box) = (tab.bounding_box(css("#timeline-frame")), tab.bounding_box(css(selector)))
+  frame.x <= box.x and box.x + box.width <= frame.x + frame.width
 }

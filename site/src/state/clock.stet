@@ -2,6 +2,7 @@
 import ../art/music { sounds_on }
 import ./game
 import ./speaker
+import ./viewport
 
 pub var beat = 0
 pub var is_playing = false
@@ -18,8 +19,15 @@ live beat_length = 130ms + 170ms / (game.level.town.parades.map(it => Int(it.tem
 pub fn stop() { @is_playing = false }
 
 pub fn seek(wanted: Int) {
+  drag_to(wanted)
+  viewport.bring_into_view(@beat, @beat + 1)
+}
+
+// This pans no more than it must, so that the timeline holds still under a pointer.
+pub fn drag_to(wanted: Int) {
   stop()
   @beat = wanted.clamp(0, game.show.last_beat)
+  viewport.bring_into_view(@beat, @beat + 1, margin_percent: 0)
 }
 
 // After the last tangle, this goes round to the first.
@@ -47,6 +55,7 @@ task play {
   while @beat < game.show.last_beat {
     await sleep(@beat_length)
     @beat += 1
+    viewport.bring_into_view(@beat, @beat + 1)
     speaker.play(sounds_on(game.level.town, game.show, @beat))
   }
 

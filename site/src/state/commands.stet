@@ -7,6 +7,7 @@ import ./clock
 import ./dragging
 import ./game
 import ./speaker
+import ./viewport
 
 pub type Action =
   | play
@@ -15,6 +16,9 @@ pub type Action =
   | start
   | next_tangle
   | cancel_drag
+  | zoom_in
+  | zoom_out
+  | zoom_whole
   | hint
   | undo
   | redo
@@ -28,11 +32,20 @@ pub const commands: List<Command<Action>> = [
   Command { id: :start, label: "Back to the start", keys: "home" },
   Command { id: :next_tangle, label: "Next tangle", keys: "t" },
   Command { id: :cancel_drag, label: "Cancel a drag", keys: "escape" },
+  Command { id: :zoom_in, label: "Zoom in", keys: "plus" },
+  Command { id: :zoom_out, label: "Zoom out", keys: "-" },
+  Command { id: :zoom_whole, label: "Whole timeline", keys: "0" },
   Command { id: :hint, label: "Hint", keys: "h" },
   Command { id: :undo, label: "Undo", keys: "mod+z" },
   Command { id: :redo, label: "Redo", keys: "mod+shift+z" },
   Command { id: :sound, label: "Sound on or off", keys: "m" },
   Command { id: :help, label: "How to play", keys: "?" },
+]
+
+// On many keyboards + is Shift and =, so either way of pressing that key zooms in.
+const aliases: List<Command<Action>> = [
+  Command { id: :zoom_in, label: "Zoom in", keys: "shift+plus" },
+  Command { id: :zoom_in, label: "Zoom in", keys: "=" },
 ]
 
 // These work on the tooth that has the focus.
@@ -56,7 +69,7 @@ pub fn press_on_tooth(tooth: ToothId, key: KeyEvent) {
 }
 
 pub fn press(key: KeyEvent) {
-  chosen = @listener.press(key, commands) else return
+  chosen = @listener.press(key, commands + aliases) else return
   match chosen {
     :play => clock.toggle_playing()
     :back => clock.seek(clock.beat - 1)
@@ -64,6 +77,9 @@ pub fn press(key: KeyEvent) {
     :start => clock.seek(0)
     :next_tangle => clock.seek_next_tangle()
     :cancel_drag => dragging.cancel_drag()
+    :zoom_in => viewport.zoom_by(1, clock.beat)
+    :zoom_out => viewport.zoom_by(-1, clock.beat)
+    :zoom_whole => viewport.zoom_to(:whole, clock.beat)
     :hint => advice.ask()
     :undo => game.undo_change()
     :redo => game.redo_change()

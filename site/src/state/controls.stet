@@ -6,6 +6,7 @@ import ./clock
 import ./dragging
 import ./game
 import ./preview
+import ./viewport
 
 // The pause that picking a group would add now.
 pub fn pause_for(parade: Int, group: Int) -> Pause? {
@@ -27,5 +28,6 @@ pub fn open_puzzle(index: Int) {
   dragging.let_go()
   dragging.forget_refusal()
   clock.rewind()
+  viewport.zoom_to(:whole, 0)
   game.open(index)
 }

@@ -1,10 +1,11 @@
 // Moving things along the timeline. A pointer holds either the playhead or a tooth.
-import ../rules/combs { ToothId }
+import ../rules/combs { ToothId, comb_at }
 import ../rules/moves { Direction }
 import ../rules/stops { Landing, Obstacle, drag_by, obstacle_past, parts_per_beat, stops_toward }
 import ./clock
 import ./game
 import ./speaker
+import ./viewport
 
 // `pressed_at` is in beats, so it holds if the timeline moves under the pointer. `distance` is in
 // parts of a beat, and is none while the press may still be a tap.
@@ -13,7 +14,7 @@ data Grip { tooth: ToothId, pressed_at: F64, pressed_y: F64, distance: Int? = no
 pub data Drag { tooth: ToothId, landing: Landing }
 
 // Only this pointer is heard, so that a second finger doesn't fight it.
-var holder: Int? = none
+pub var holder: Int? = none
 var grip: Grip? = none
 
 // A tooth hears of a press just before the track does.
@@ -116,6 +117,8 @@ pub fn nudge(tooth: ToothId, direction: Direction) {
   stops = stops_toward(game.level.town, game.plan, tooth, direction)
   if stops.get(1) is some(next) {
     game.set_plan(next.plan)
+    moved = comb_at(game.level.town, game.show, tooth.spot)[tooth.group]
+    viewport.bring_into_view(moved.from, moved.until)
   } else {
     @refusal = (tooth, obstacle_past(game.level.town, stops[0], tooth, direction))
   }
@@ -124,5 +127,5 @@ pub fn nudge(tooth: ToothId, direction: Direction) {
 fn beat_width(event: PointerEvent) -> F64 { event.width / F64(game.show.last_beat + 1) }
 
 fn seek_to(beats: F64) {
-  clock.seek(beats.floor().to_int_clamped(0, game.show.last_beat))
+  clock.drag_to(beats.floor().to_int_clamped(0, game.show.last_beat))
 }

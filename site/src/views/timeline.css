@@ -31,6 +31,17 @@
 
 .letters .tangled { background: var(--tangle); }
 
+/* The padding leaves room for the playhead's edges. */
+.frame {
+  margin: -5px;
+  padding: 5px;
+  overflow: auto hidden;
+  overscroll-behavior-x: contain;
+  scrollbar-width: none;
+}
+
+.zoom-whole .frame { overflow: visible; }
+
 .track {
   position: relative;
   display: grid;
@@ -101,7 +112,7 @@
   text-align: center;
 }
 
-input:focus-visible ~ .playhead b {
+input:focus-visible ~ .frame .playhead b {
   outline: 3px solid var(--ring);
   outline-offset: 2px;
 }

@@ -1,12 +1,14 @@
 // The whole show from left to right, with a lane for each crossing.
+import browser
 import ../art/cast { crossing_letter, team_of }
 import ../state/clock
 import ../state/dragging
 import ../state/game
+import ../state/viewport
 import ./lane { Lane, percent_of }
 
 pub view Timeline() {
-  <div class="timeline" style.--lanes={game.level.town.crossings.size}>
+  <div class="timeline zoom-{viewport.zoom.name}" style.--lanes={game.level.town.crossings.size}>
     <div class="letters" aria-hidden="true">
       for index in 0..game.level.town.crossings.size {
         <b class.tangled={game.show.tangles.any(it => it.crossing == index)}>
@@ -14,41 +16,62 @@ pub view Timeline() {
         </b>
       }
     </div>
+    <input
+      class="sr-only"
+      type="range"
+      aria-label="Beat"
+      min="0"
+      max={game.show.last_beat}
+      value={clock.beat}
+      on.input={clock.seek(value)}
+    />
     <div
-      class="track"
-      class.dragging={dragging.drag is not none}
-      on.pointerdown={dragging.press(event)}
-      on.pointermove={dragging.move(event)}
-      on.pointerup={dragging.lift(event)}
-      on.pointercancel={dragging.interrupt(event)}
+      id="timeline-frame"
+      class="frame"
+      on.mount={watch_width(element)}
+      on.scroll={viewport.note_scroll(event.left)}
     >
-      <input
-        class="sr-only"
-        type="range"
-        aria-label="Beat"
-        min="0"
-        max={game.show.last_beat}
-        value={clock.beat}
-        on.input={clock.seek(value)}
-      />
-      <Ruler/>
-      for index, crossing in game.level.town.crossings key index {
-        <Lane index={index} crossing={crossing}/>
-      }
-      <div
-        class="playhead"
-        style.left="{percent_of(clock.beat)}%"
-        style.width="{percent_of(1)}%"
-        aria-hidden="true"
-      >
-        <b>{clock.beat}</b>
-      </div>
+      <Track/>
+    </div>
+  </div>
+}
+
+fn watch_width(frame: HTMLElement) {
+  ResizeObserver(entries => viewport.note_width(entries[0].content_rect.width)).observe(frame)
+}
+
+view Track() {
+  <div
+    class="track"
+    class.dragging={dragging.drag is not none}
+    style.width="{viewport.zoom.percent}%"
+    style.min-width="{viewport.least_width}px"
+    on.pointerdown={dragging.press(event)}
+    on.pointermove={dragging.move(event)}
+    on.pointerup={dragging.lift(event)}
+    on.pointercancel={dragging.interrupt(event)}
+  >
+    <Ruler/>
+    for index, crossing in game.level.town.crossings key index {
+      <Lane index={index} crossing={crossing}/>
+    }
+    <div
+      class="playhead"
+      style.left="{percent_of(clock.beat)}%"
+      style.width="{percent_of(1)}%"
+      aria-hidden="true"
+    >
+      <b>{clock.beat}</b>
     </div>
   </div>
 }
 
 view Ruler() {
-  spacing = if game.show.last_beat > 40 { 10 } else { 5 }
+  spacing = match viewport.zoom {
+    :full => 1
+    :whole if game.show.last_beat > 40 => 10
+    else => 5
+  }
 
   <div class="ruler" style.background-size="{percent_of(1)}% 5px" aria-hidden="true">
     for beat in 0..=game.show.last_beat if beat % spacing == 0 {

@@ -1,0 +1,119 @@
+import test_tabs { css, open_tab, wait }
+import ../helpers {
+  beat_of, beat_width_of, choose_puzzle, commentary_of, is_in_view, open_phone, scrub, span_of,
+  spans_of, tangled_beats, tickets_of, tooth, zoom_fully,
+}
+
+with test_tabs
+
+test "zoom reaches 24 pixels a beat on any screen, and each puzzle opens whole" {
+  set_time_limit(120s)
+  tab = open_tab("/")
+  tab.resize(each(280, 844, 1800), 900)
+  for number in [10, 1, 12] {
+    choose_puzzle(tab, number)
+    expect is_in_view(tab, ".track") and tab.is_disabled("Zoom out")
+    zoom_fully(tab)
+    expect beat_width_of(tab) >= 24.0 and not tab.overflows_horizontally(css("html"))
+  }
+
+  tab.click("Whole timeline")
+  expect is_in_view(tab, ".track")
+}
+
+test "the keys zoom in and out, round the playhead" {
+  tab = open_tab("/")
+  choose_puzzle(tab, 10)
+  scrub(tab, 70)
+  for (key, grows) in [("+", true), ("=", true), ("+", true), ("-", false), ("0", false)] {
+    before = beat_width_of(tab)
+    tab.press(key)
+    expect if grows { beat_width_of(tab) > before } else { beat_width_of(tab) < before }
+    expect is_in_view(tab, ".playhead") and span_of(tab, ".playhead") == (70, 70)
+  }
+
+  expect is_in_view(tab, ".track")
+}
+
+test "panning leaves the playhead and the letters alone, and the teeth and marks on their beats" {
+  tab = open_tab("/")
+  choose_puzzle(tab, 10)
+  (spans, letters) = (spans_of(tab, ".tooth, .mark"), tab.bounding_boxes(css(".letters b")))
+  zoom_fully(tab)
+  for way in 0..4 {
+    before = tab.bounding_box(css(".track")).x
+    match way {
+      0 => tab.scroll_by(css("#timeline-frame"), 300.0, 0.0)
+      1 => tab.press_in("Pan the timeline", "right")
+      2 => tab.type("Pan the timeline", "50")
+      else => tab.press_in("Pan the timeline", "end")
+    }
+
+    expect tab.bounding_box(css(".track")).x < before and beat_of(tab) == 0
+    expect spans_of(tab, ".tooth, .mark") == spans
+    expect tab.bounding_boxes(css(".letters b")) == letters
+  }
+}
+
+test "moving the playhead brings it into view, even if it stays on its beat" {
+  tab = open_tab("/")
+  tab.resize(360, 740)
+  choose_puzzle(tab, 10)
+  zoom_fully(tab)
+  for button in ["Back to the start", "Next tangle", "Next beat", "Previous beat", "Play"] {
+    tab.type("Pan the timeline", "80")
+    expect not is_in_view(tab, ".playhead")
+    tab.click(button)
+    wait(1s)
+    expect is_in_view(tab, ".playhead")
+  }
+
+  scrub(tab, 105)
+  expect is_in_view(tab, ".playhead")
+}
+
+test "scrubbing a zoomed timeline doesn't slide it from under the pointer" {
+  tab = open_tab("/")
+  choose_puzzle(tab, 10)
+  zoom_fully(tab)
+  tab.type("Pan the timeline", "40")
+  before = tab.bounding_box(css(".track"))
+  tab.point_at(css(".track"), 41.5 * 32.0, 10.0)
+  tab.pointer_down()
+  tab.point_at(css(".track"), 40.5 * 32.0, 10.0)
+  expect beat_of(tab) == 40 and tab.bounding_box(css(".track")) == before
+}
+
+test "a tooth that's moved by key stays in view" {
+  tab = open_tab("/")
+  tab.resize(360, 740)
+  choose_puzzle(tab, 10)
+  zoom_fully(tab)
+  for _ in 0..4 {
+    tab.press_in(css(tooth("A", "Cake")), "shift+right")
+    expect is_in_view(tab, tooth("A", "Cake")) and beat_of(tab) == 0
+  }
+}
+
+test "on a phone, a finger zooms in, pans to a tooth and drags it" {
+  tab = open_phone(360, 740)
+  choose_puzzle(tab, 10)
+  for _ in 0..3 { tab.tap("Zoom in") }
+
+  // The thumb is 40 pixels wide, and beat 31.5 is about a third of the way along.
+  travel = tab.bounding_box("Pan the timeline").width - 40.0
+  tab.finger_down("Pan the timeline", 20.0, 14.0)
+  tab.finger_move("Pan the timeline", 20.0 + travel * 0.325, 14.0)
+  tab.finger_up()
+  train = tooth("A", "Train")
+  expect is_in_view(tab, train) and beat_of(tab) == 0
+
+  tab.finger_down(css(train), 16.0, 35.0)
+  tab.finger_move(css(".track"), 36.5 * beat_width_of(tab), 70.0)
+  expect spans_of(tab, ".going").map(it => it.0) == [32, 33, 34, 35]
+  expect spans_of(tab, ".coming").map(it => it.0) == [42, 43]
+  expect commentary_of(tab) == "The train would arrive on beat 36, with 1 pause and 8 tangles."
+  tab.finger_up()
+  expect tickets_of(tab) == ["Train, beat 32"]
+  expect tangled_beats(tab) == [21, 22, 23, 42, 43, 56, 66, 67]
+}
