@@ -146,6 +146,14 @@
 .coming { background: repeating-linear-gradient(var(--tangle) 0 3px, #fff 0 5px); }
 .coming .cross { --face: var(--outline); }
 
+/* Fully zoomed in, the crosses have the middle of the lane, and the portraits keep out of it. */
+:global(.zoom-full) .lane { --cross-size: max(10px, var(--lane-height) * 0.22); }
+
+:global(.zoom-full) .tooth :global(svg) {
+  height: calc((var(--lane-height) - var(--cross-size)) / 2 - 1px);
+  margin-block: -4.5px;
+}
+
 @keyframes appear {
   from { scale: 0; }
 }

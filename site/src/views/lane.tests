@@ -1,5 +1,7 @@
 import test_tabs { BrowserTab, css, open_tab }
-import ../helpers { choose_puzzle, labels_of, lane, last_beat_of, scatter_pauses, spans_of, verdict_of }
+import ../helpers {
+  choose_puzzle, labels_of, lane, last_beat_of, scatter_pauses, spans_of, verdict_of, zoom_fully,
+}
 import ../rules/board { Piece, clashes_in, play_out }
 import ../rules/level { Level }
 import ../rules/levels { levels }
@@ -71,7 +73,7 @@ fn expect_lanes(tab: BrowserTab, level: Level, pauses: [Pause]) {
 
   expect marks == clashes.size
   expect tab.texts(css(".letters .tangled")) == tangled_letters
-  expect spans_of(tab, ".flag") == pauses.map(it => (it.beat, it.beat))
+  expect spans_of(tab, ".flag") == pauses.map(it => (it.beat, it.beat)).sorted()
 }
 
 test "every puzzle's marks and teeth are those of a plain board, before and after some pauses" {
@@ -93,5 +95,22 @@ test "on a phone, the crosses on neighboring beats don't cover each other" {
   expect crosses.size == 6 and crosses.all(it => it.width > 2.0)
   for at in 1..crosses.size {
     expect crosses[at - 1].x + crosses[at - 1].width <= crosses[at].x
+  }
+}
+
+test "fully zoomed in, no cross hides a portrait or another cross" {
+  set_time_limit(120s)
+  tab = open_tab("/")
+  (width, height) = each((360, 740), (844, 390), (1280, 800))
+  tab.resize(width, height)
+  for number in [1, 10, 12] {
+    choose_puzzle(tab, number)
+    zoom_fully(tab)
+    (crosses, portraits) =
+      (tab.bounding_boxes(css(".cross")), tab.bounding_boxes(css(".tooth svg")))
+    for cross in crosses {
+      expect crosses.count(it => it.overlaps(cross)) == 1
+      expect not portraits.any(it => it.overlaps(cross))
+    }
   }
 }

@@ -1,5 +1,5 @@
 .timeline {
-  --ruler-height: 30px;
+  --ruler-height: 38px;
   --lane-height: clamp(40px, 25vh / var(--lanes), 72px);
   --lane-gap: 6px;
   display: grid;
@@ -52,45 +52,15 @@
 
 .track.dragging { cursor: grabbing; }
 
-.ruler {
-  position: relative;
-  height: var(--ruler-height);
-  background: linear-gradient(90deg, var(--edge) 1px, transparent 1px) left bottom repeat-x;
-}
-
-.ruler span,
 .playhead {
   position: absolute;
+  inset-block: 0;
   display: flex;
+  align-items: flex-start;
   justify-content: center;
   font-size: 12px;
   line-height: 20px;
   font-variant-numeric: tabular-nums;
-}
-
-.ruler span { color: var(--muted-foreground); }
-
-.flag {
-  position: absolute;
-  display: flex;
-  justify-content: center;
-  transition: left 0.2s;
-}
-
-/* This is a small pause sign in the parade's color. */
-.flag::before {
-  content: "";
-  flex: none;
-  width: 13px;
-  height: 13px;
-  border-radius: 50%;
-  background: linear-gradient(90deg, #fff 35%, transparent 0 65%, #fff 0) center / 6px 6px no-repeat var(--team);
-  box-shadow: 0 0 0 1px var(--panel);
-}
-
-.playhead {
-  inset-block: 0;
-  align-items: flex-start;
   pointer-events: none;
 }
 
@@ -119,7 +89,7 @@ input:focus-visible ~ .frame .playhead b {
 
 @media (max-width: 680px) {
   .timeline {
-    --lane-height: clamp(36px, 130px / var(--lanes), 60px);
+    --lane-height: clamp(42px, 130px / var(--lanes), 60px);
     --lane-gap: 4px;
     gap: 5px;
   }
@@ -129,6 +99,4 @@ input:focus-visible ~ .frame .playhead b {
     height: 18px;
     font-size: 11px;
   }
-
-  .ruler span { font-size: 10px; }
 }

@@ -1,11 +1,12 @@
 // The whole show from left to right, with a lane for each crossing.
 import browser
-import ../art/cast { crossing_letter, team_of }
+import ../art/cast { crossing_letter }
 import ../state/clock
 import ../state/dragging
 import ../state/game
 import ../state/viewport
 import ./lane { Lane, percent_of }
+import ./ruler { Ruler }
 
 pub view Timeline() {
   <div class="timeline zoom-{viewport.zoom.name}" style.--lanes={game.level.town.crossings.size}>
@@ -63,29 +64,5 @@ view Track() {
     >
       <b>{clock.beat}</b>
     </div>
-  </div>
-}
-
-view Ruler() {
-  spacing = match viewport.zoom {
-    :full => 1
-    :whole if game.show.last_beat > 40 => 10
-    else => 5
-  }
-
-  <div class="ruler" style.background-size="{percent_of(1)}% 5px" aria-hidden="true">
-    for beat in 0..=game.show.last_beat if beat % spacing == 0 {
-      <span style.left="{percent_of(beat)}%" style.width="{percent_of(1)}%">{beat}</span>
-    }
-    for index, pause in game.plan.pauses key index {
-      // Pauses on one beat are stacked, so that each can be seen.
-      below = game.plan.pauses[..index].count(it => it.beat == pause.beat)
-      <i
-        class="flag team-{team_of(pause.parade).name}"
-        style.left="{percent_of(pause.beat)}%"
-        style.width="{percent_of(1)}%"
-        style.bottom="{below * 7 - 4}px"
-      ></i>
-    }
   </div>
 }

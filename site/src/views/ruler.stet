@@ -1,0 +1,66 @@
+// The beats' numbers, and a flag for each pause.
+import ../art/cast { team_of }
+import ../state/dragging
+import ../state/game
+import ../state/viewport
+import ./lane { percent_of }
+import ./portrait { Portrait }
+
+const banner_width = 18
+
+pub view Ruler() {
+  spacing = match viewport.zoom {
+    :full => 1
+    :whole if game.show.last_beat > 40 => 10
+    else => 5
+  }
+
+  <div class="ruler" style.background-size="{percent_of(1)}% 5px" aria-hidden="true">
+    for beat in 0..=game.show.last_beat if beat % spacing == 0 {
+      <span style.left="{percent_of(beat)}%" style.width="{percent_of(1)}%">{beat}</span>
+    }
+    <Flags/>
+  </div>
+}
+
+// A flag's foot is on its beat. Its banner has the group's portrait, and moves aside for others.
+view Flags() {
+  plan = if dragging.drag is some(drag) { drag.landing.stop.plan } else { game.plan }
+  pauses = plan.pauses.sorted_by(it => it.beat)
+  feet = pauses.map(it => (viewport.x_of(it.beat) + viewport.x_of(it.beat + 1)) / 2)
+  banners = spread_out(feet, viewport.pan.track)
+
+  for index, pause in pauses key pause {
+    act = game.level.town.act_of(pause.parade, pause.group)
+    <i
+      class="flag team-{team_of(pause.parade).name}"
+      style.left="{percent_of(pause.beat)}%"
+      style.width="{percent_of(1)}%"
+    >
+      <b
+        class="banner"
+        data-tip="{act.title}, beat {pause.beat}"
+        style.left="{banners[index] - feet[index]}px"
+        style.width="{banner_width}px"
+      >
+        <Portrait act={act}/>
+      </b>
+    </i>
+  }
+}
+
+// Moves banners' middles, which are in order, until none overlap or go past the track's ends.
+fn spread_out(wanted: [Int], track: Int) -> List<Int> {
+  var middles = List<Int>()
+  for middle in wanted {
+    middles.push(max(middle, (middles.last() else (-banner_width / 2)) + banner_width))
+  }
+
+  for at, edit middle in middles {
+    middle = min(middle, track + banner_width / 2 - (wanted.size - at) * banner_width)
+  }
+
+  middles
+}
+
+expect spread_out([2, 50, 50, 150, 195, 198], 200) == [9, 50, 68, 150, 173, 191]

@@ -1,0 +1,25 @@
+import test_tabs { css, open_tab }
+import ../helpers { choose_puzzle, hold_tooth, pull_to, spans_of, tooth }
+
+with test_tabs
+
+test "each flag shows its group, even where several pause on one beat on a phone" {
+  tab = open_tab("/")
+  tab.resize(360, 740)
+  choose_puzzle(tab, 10)
+  for name in ["cake", "balloon", "whale"] { tab.click("Pause the {name}") }
+  expect spans_of(tab, ".flag") == [(3, 3), (4, 4), (4, 4)]
+  for at, name in ["whale", "cake", "balloon"] {
+    expect tab.attribute(css(".flag:nth-of-type({at + 1}) use"), "href") == "#art-{name}"
+  }
+
+  banners = tab.bounding_boxes(css(".banner"))
+  for at in 1..3 { expect banners[at].x - banners[at - 1].x >= 17.0 }
+}
+
+test "a drag shows the flags that there would be" {
+  tab = open_tab("/")
+  hold_tooth(tab, tooth("A", "Cake"))
+  pull_to(tab, 12)
+  expect spans_of(tab, ".flag") == [(8, 8), (10, 10)]
+}
