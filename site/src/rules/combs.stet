@@ -68,6 +68,16 @@ pub fn arrival_of(town: Town, pauses: [Pause], most_pauses: Size, tooth: ToothId
   beats_short_of(tracks[tooth.group], tooth.spot.position)
 }
 
+// Gives the pause that moves a tooth one stop later.
+pub fn arrival_pause(town: Town, pauses: [Pause], most_pauses: Size, tooth: ToothId) -> Pause {
+  tooth.pause_on(arrival_of(town, pauses, most_pauses, tooth))
+}
+
+// Finds the tooth whose arrival a pause is on.
+pub fn tooth_moved_by(town: Town, pauses: [Pause], most_pauses: Size, pause: Pause) -> ToothId? {
+  teeth_of(town).first_where(it => arrival_pause(town, pauses, most_pauses, it) == pause)
+}
+
 // Counts the beats before a head reaches a position.
 fn beats_short_of(track: [Int], position: Int) -> Int {
   proved require never_goes_back(track)

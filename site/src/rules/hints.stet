@@ -1,4 +1,5 @@
 // Suggests one change that brings a plan nearer to three stars.
+import ./combs { arrival_pause, teeth_of }
 import ./level { Level }
 import ./parade { Pause }
 import ./solver { solve }
@@ -30,7 +31,10 @@ pub fn hint_for(level: Level, pauses: [Pause]) -> Hint? {
     not can_be_finished(level, pauses) and 0 <= index < pauses.size
   }
 
-  if finish(level, pauses) is some(added) { return :give(try added.first()) }
+  if finish(level, pauses) is some(added) {
+    first = try added.first()
+    return :give(useful_arrival(level, pauses, first) else first)
+  }
 
   // The pause that's named is one of the fewest that have to go.
   for count in 1..=pauses.size {
@@ -38,6 +42,20 @@ pub fn hint_for(level: Level, pauses: [Pause]) -> Hint? {
   }
 
   panic("every puzzle can be cleared at par")
+}
+
+// Gives a pause on an arrival with which the plan can be finished. Each try takes a search, so it
+// begins with the next arrival of a group that's known to need a pause.
+fn useful_arrival(level: Level, pauses: [Pause], known: Pause) -> Pause? {
+  arrivals =
+    teeth_of(level.town).map(it => arrival_pause(level.town, pauses, level.allowance(), it))
+  for pause in arrivals.sorted_by(
+    it => (Pause { ..known, beat: it.beat } != it, it.beat < known.beat, it.beat)
+  ) {
+    if finish(level, pauses + [pause]) is not none { return pause }
+  }
+
+  none
 }
 
 // Looks among the first `among` pauses for `count` without which the plan can be finished, and

@@ -2,11 +2,27 @@ import ./levels { levels }
 import ./moves { next_step }
 import ./samples { pause }
 import ./show { Show }
+import ./streets { Spot }
 
 test "a hint names the pause that's at fault, even if it isn't the latest" {
-  expect hint_for(levels[0], []) == :give(pause(1, 1, 2))
+  expect hint_for(levels[0], []) == :give(pause(1, 1, 8))
   expect hint_for(levels[0], [pause(1, 1, 6)]) is none
   expect hint_for(levels[0], [pause(0, 2, 1), pause(1, 1, 6)]) == :take_back(0)
+}
+
+test "from no pauses, every hint is for a step onto a crossing" {
+  set_time_limit(120s)
+  level = levels[each(0..levels.size)]
+  var pauses = List<Pause>()
+  for _ in 0..level.par {
+    some(:give(wanted)) = hint_for(level, pauses) else panic("a pause should be suggested")
+    position = Show(level.town, pauses, level.par).tracks[wanted.parade][wanted.group][wanted.beat]
+    spot = Spot { parade: wanted.parade, position }
+    expect level.town.crossings.any(it => it.first == spot or it.second == spot)
+    pauses.push(wanted)
+  }
+
+  expect hint_for(level, pauses) is none
 }
 
 // A hint is followed as on the page, by picking its group on the beat before.

@@ -1,10 +1,12 @@
 // The hint that the player has asked for.
+import ../rules/combs { ToothId, tooth_moved_by }
 import ../rules/hints { Hint, hint_for }
 import ../rules/plan { Plan }
 import ./clock
 import ./controls
 import ./dragging
 import ./game
+import ./viewport
 
 data Advice { level_index: Int, plan: Plan, hint: Hint }
 
@@ -16,6 +18,13 @@ pub live hint = if @latest is some(latest)
     and latest.plan == game.plan
     and can_be_followed(latest.hint) {
   some(latest.hint)
+} else {
+  none
+}
+
+// Moving this tooth one stop later follows the hint.
+pub live lit_tooth = if @hint is some(:give(pause)) {
+  tooth_moved_by(game.level.town, game.plan.pauses, game.plan.allowance, pause)
 } else {
   none
 }
@@ -34,6 +43,10 @@ pub fn ask() {
   dragging.forget_refusal()
   @latest = Advice { level_index: game.level_index, plan: game.plan, hint: found }
   if found is :give(pause) { clock.seek(pause.beat - 1) }
+
+  tooth = game.tooth(@lit_tooth else return)
+  viewport.bring_into_view(clock.beat, tooth.until)
+  Window.scroll_into_view("timeline-frame")
 }
 
 pub fn suggests_pausing(parade: Int, group: Int) -> Bool {

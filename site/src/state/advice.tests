@@ -1,16 +1,26 @@
 import test_tabs { css, open_tab, role, wait }
-import ../helpers { beat_of, choose_puzzle, commentary_of, last_beat_of, scrub, tickets_of }
+import ../helpers {
+  beat_of, choose_puzzle, commentary_of, is_in_view, labels_of, last_beat_of, scrub, tickets_of,
+  zoom_fully, hold_tooth, pull_to,
+}
 
 with test_tabs
 
-test "hints alone win every star" {
+const cake_hint = "Try pausing the cake on beat 8: move the lit tooth at A one stop right."
+
+test "hints alone win every star, by picking the lit group or by moving the lit tooth" {
   set_time_limit(240s)
+  moves_tooth = each(false, true)
   tab = open_tab("/")
   for number, par in [1, 2, 3, 2, 3, 3, 3, 4, 4, 5, 5, 5] {
     if number > 0 { tab.click("Next puzzle") }
     for _ in 0..par {
       tab.click("Hint")
-      tab.click(css(".hinted"))
+      if moves_tooth {
+        tab.press_in(css(".tooth.lit"), "shift+right")
+      } else {
+        tab.click(css(".hinted"))
+      }
     }
 
     expect tab.is_visible(role(:img, "3 of 3 stars")) and tab.is_disabled("Hint")
@@ -29,7 +39,8 @@ test "a hint points out a wrong pause, and goes once the plan changes" {
   expect tab.count(css(".hinted")) == 0
   scrub(tab, 12)
   tab.click("Hint")
-  expect commentary_of(tab) == "Try pausing the cake on beat 2." and beat_of(tab) == 1
+  expect commentary_of(tab) == cake_hint and beat_of(tab) == 7
+  expect labels_of(tab, ".tooth.lit") == ["Cake, from beat 8 to 9"]
 }
 
 test "a hint that's asked for from the keyboard is shown, though a group has the focus" {
@@ -37,7 +48,7 @@ test "a hint that's asked for from the keyboard is shown, though a group has the
   tab.focus("Pause the ducks")
   tab.press("tab")
   tab.press("h")
-  expect commentary_of(tab) == "Try pausing the cake on beat 2."
+  expect commentary_of(tab) == cake_hint
 }
 
 type Attention = mouse_on_roster | mouse_on_map | focus_on_roster | focus_after_click | on_a_tangle
@@ -47,7 +58,7 @@ test "both kinds of hint are shown, whatever else there is to say" {
   tab = open_tab("/")
   is_wrong = each(false, true)
   if is_wrong { tab.click("Pause the whale") }
-  words = if is_wrong { "taking back the pause for the whale" } else { "pausing the cake" }
+  words = if is_wrong { "Try taking back the pause for the whale on beat 2." } else { cake_hint }
   for attention in Attention.all {
     match attention {
       :mouse_on_roster => tab.hover("Pause the ducks")
@@ -62,7 +73,7 @@ test "both kinds of hint are shown, whatever else there is to say" {
 
     tab.press("h")
     wait(1s)
-    expect tab.texts(role(:alert)) == ["Try {words} on beat 2."]
+    expect tab.texts(role(:alert)) == [words]
   }
 }
 
@@ -73,7 +84,7 @@ test "a hint stops pointing at its group once picking that would give a differen
 
   // The cake is on the crossing by then, and a pause would only keep it there.
   tab.click("Next tangle")
-  expect tab.count(css(".hinted, .halo")) == 0
+  expect tab.count(css(".hinted, .halo, .tooth.lit")) == 0
   expect commentary_of(tab) == "At A, the brass band and the cake are tangled."
 }
 
@@ -84,18 +95,55 @@ test "on every beat, the hinted group is lit just when picking it gives the hint
   choose_puzzle(tab, 4)
   tab.click("Pause the brass band")
   tab.click("Hint")
-  expect commentary_of(tab) == "Try pausing the drum major on beat 10."
+  major_hint = "Try pausing the drum major on beat 14: move the lit tooth at B one stop right."
+  expect commentary_of(tab) == major_hint
   for beat in 0..=last_beat_of(tab) - 2 {
     tab.type("Beat", "{beat}")
     lit = tab.texts(css(".hinted"))
     words = tab.texts(role(:alert))
     tab.click("Pause the drum major")
-    if tickets_of(tab)[1] == "Drum major, beat 10" {
-      expect lit == ["Drum major"] and words == ["Try pausing the drum major on beat 10."]
+    if tickets_of(tab)[1] == "Drum major, beat 14" {
+      expect lit == ["Drum major"] and words == [major_hint]
     } else {
       expect lit.is_empty() and words.is_empty()
     }
 
     tab.click("Undo")
   }
+}
+
+test "a hint brings its tooth into view, from the side and from below the fold" {
+  set_time_limit(120s)
+  tab = open_tab("/")
+  tab.resize(360, 560)
+  choose_puzzle(tab, each(10, 11, 12))
+  zoom_fully(tab)
+  for _ in 0..5 {
+    tab.press_in("Pan the timeline", "end")
+    tab.click("Hint")
+    lit = tab.bounding_box(css(".tooth.lit"))
+    expect is_in_view(tab, ".tooth.lit") and lit.y >= 0.0 and lit.y + lit.height <= 560.0
+    tab.press_in(css(".tooth.lit"), "shift+right")
+  }
+}
+
+test "a drag's words take the place of a hint's" {
+  tab = open_tab("/")
+  tab.click("Hint")
+  hold_tooth(tab, ".tooth.lit")
+  pull_to(tab, 10)
+  expect commentary_of(tab) == "The cake would arrive on beat 10, with 1 pause and no tangles."
+  tab.press("escape")
+  expect commentary_of(tab) == cake_hint
+}
+
+test "if no pause on an arrival will do, a hint lights only the group" {
+  tab = open_tab("/")
+  choose_puzzle(tab, 3)
+  tab.click("Pause the big band")
+  scrub(tab, 3)
+  tab.click("Pause the drummers")
+  tab.click("Hint")
+  expect commentary_of(tab) == "Try pausing the drum major on beat 3."
+  expect tab.texts(css(".hinted")) == ["Drum major"] and tab.count(css(".tooth.lit")) == 0
 }

@@ -1,5 +1,5 @@
 // Moving things along the timeline. A pointer holds either the playhead or a tooth.
-import ../rules/combs { ToothId, comb_at }
+import ../rules/combs { ToothId }
 import ../rules/moves { Direction }
 import ../rules/stops { Landing, Obstacle, drag_by, obstacle_past, parts_per_beat, stops_toward }
 import ./clock
@@ -117,7 +117,7 @@ pub fn nudge(tooth: ToothId, direction: Direction) {
   stops = stops_toward(game.level.town, game.plan, tooth, direction)
   if stops.get(1) is some(next) {
     game.set_plan(next.plan)
-    moved = comb_at(game.level.town, game.show, tooth.spot)[tooth.group]
+    moved = game.tooth(tooth)
     viewport.bring_into_view(moved.from, moved.until)
   } else {
     @refusal = (tooth, obstacle_past(game.level.town, stops[0], tooth, direction))

@@ -1,6 +1,7 @@
 // The puzzle that's open, and the player's pauses.
 import storage
 import extra/undo
+import ../rules/combs { Tooth, ToothId, comb_at }
 import ../rules/level { Level, Stars }
 import ../rules/levels { levels }
 import ../rules/moves { Direction, free_beat }
@@ -30,6 +31,8 @@ tested claim @level.plan_of(@plan.pauses) == @plan
 tested claim @plan == saved_plan(@level)
 
 fn saved_plan(puzzle: Level) -> Plan { puzzle.plan_of(@saved.value.record_of(puzzle.name).pauses) }
+
+pub fn tooth(id: ToothId) -> Tooth { comb_at(@level.town, @show, id.spot)[id.group] }
 
 pub fn best_stars(puzzle: Level) -> Stars { @saved.value.record_of(puzzle.name).stars }
 

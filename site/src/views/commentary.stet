@@ -80,6 +80,8 @@ fn count_of(count: Int, one: Str, many: Str) -> Text {
 
 fn describe_hint(hint: Hint) -> Text {
   match hint {
+    :give(pause) if advice.lit_tooth is some(tooth) => "Try pausing {name_of(pause.parade, pause.group)} on beat {pause.beat}:"
+      + " move the lit tooth at {crossing_letter(tooth.crossing)} one stop right."
     :give(pause) => "Try pausing {name_of(pause.parade, pause.group)} on beat {pause.beat}."
     :take_back(index) => {
       pause = game.plan.pauses[index]

@@ -72,7 +72,8 @@
 /* The ring is drawn apart from the tooth, so that the other comb can't cover it. */
 .tooth:focus-visible { outline: none; }
 
-.tooth:focus-visible::after {
+.tooth:focus-visible::after,
+.tooth.lit::after {
   content: "";
   position: absolute;
   z-index: 4;
@@ -80,6 +81,15 @@
   border-radius: 4px;
   outline: 3px solid var(--ring);
   pointer-events: none;
+}
+
+.tooth.lit::after {
+  box-shadow: 0 0 8px 6px #ffd34e;
+  animation: glow 0.6s 4 alternate;
+}
+
+@keyframes glow {
+  to { outline-offset: 3px; }
 }
 
 .tooth :global(svg) {

@@ -3,6 +3,7 @@ import ../art/cast { crossing_letter, team_of }
 import ../rules/combs { Tooth, ToothId, comb_at }
 import ../rules/streets { Crossing, Spot }
 import ../rules/tangles { Tangle }
+import ../state/advice
 import ../state/commands
 import ../state/dragging
 import ../state/game
@@ -83,6 +84,7 @@ view MovableTooth(id: ToothId, tooth: Tooth) {
     class="tooth"
     class.pointed={preview.is_pointed_at(id.spot.parade, id.group)}
     class.held={dragging.drag?.tooth == id}
+    class.lit={advice.lit_tooth == id and dragging.drag is none}
     role="slider"
     tabindex="0"
     aria-label="{act.title}, from beat {tooth.from} to {tooth.until - 1}"
