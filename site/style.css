@@ -180,3 +180,56 @@ body { background: var(--paper); }
 
   .masthead h1 + button { flex: 1 1 0; }
 }
+
+/* On a phone that's turned sideways, the town and the timeline go side by side. */
+@media (max-height: 520px) and (min-width: 600px) {
+  .page {
+    gap: 2px;
+    padding-top: 2px;
+  }
+
+  .masthead { flex-wrap: nowrap; }
+  .masthead h1 { width: auto; font-size: 1.2rem; }
+  .masthead h1 + button { flex: none; }
+
+  .page > main {
+    display: grid;
+    grid-template: auto 1fr / minmax(0, 4fr) minmax(0, 5fr);
+  }
+
+  .verdict { grid-area: 1 / 1; }
+
+  .stage {
+    grid-area: 2 / 1;
+    min-height: min(23.5vw, 60dvh);
+    max-height: none;
+    aspect-ratio: auto;
+  }
+
+  .deck {
+    grid-area: 1 / 2 / 3;
+    padding-block: 4px 6px;
+  }
+
+  .deck-top {
+    flex-direction: column;
+    gap: 2px;
+    margin-bottom: 0;
+  }
+
+  .commentary {
+    min-height: 2.5em;
+    font-size: 0.78rem;
+    text-align: center;
+  }
+
+  .masthead > button,
+  .transport button {
+    height: 36px;
+    min-height: 0;
+  }
+}
+
+@media (max-height: 520px) and (min-width: 600px) and (max-width: 799px) {
+  .commentary { min-height: 3.7em; }
+}

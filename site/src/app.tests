@@ -1,5 +1,5 @@
 import test_tabs { css, open_blank_tab, open_tab }
-import ./helpers { choose_puzzle, tickets_of }
+import ./helpers { choose_puzzle, open_phone, tickets_of }
 
 with test_tabs
 
@@ -29,6 +29,23 @@ test "the fullest puzzles fit a phone, and a finger can scrub and pause" {
   tab.tap("Pause the whale")
   expect tickets_of(tab) == ["Whale, beat 8"]
   expect tab.count(css(".ghost-tooth")) == 0
+}
+
+test "on a phone that's sideways, the town, Play and the timeline are in sight together" {
+  set_time_limit(120s)
+  tab = open_phone(844, 390)
+  for number in 1..=12 {
+    choose_puzzle(tab, number)
+    parts = tab.bounding_boxes(css(".masthead, .stage, .play, .timeline, .zoom-bar"))
+    expect parts.size == 5
+    for part in parts {
+      expect 0.0 <= part.x and part.x + part.width <= 844.0
+      expect 0.0 <= part.y and part.y + part.height <= 390.0
+      expect parts.count(it => it.overlaps(part)) == 1
+    }
+
+    expect parts[1].width >= 350.0 and parts[1].height >= 190.0
+  }
 }
 
 test "the roster gives each parade's tempo and groups" {

@@ -18,9 +18,7 @@ pub view Commentary() {
     if dragging.drag is some(drag) {
       {describe_drag(drag)}
     } else if dragging.refusal is some((tooth, obstacle)) {
-      <b role="alert">
-        "{subject(tooth)} can go no further. {describe_obstacle(tooth, obstacle)}"
-      </b>
+      <b role="alert">"{subject(tooth)} can go no further. {describe_obstacle(tooth, obstacle)}"</b>
     } else if advice.hint is some(hint) {
       // This comes before the rest, since the player asked for it.
       <b role="alert">{describe_hint(hint)}</b>
@@ -80,8 +78,9 @@ fn count_of(count: Int, one: Str, many: Str) -> Text {
 
 fn describe_hint(hint: Hint) -> Text {
   match hint {
-    :give(pause) if advice.lit_tooth is some(tooth) => "Try pausing {name_of(pause.parade, pause.group)} on beat {pause.beat}:"
-      + " move the lit tooth at {crossing_letter(tooth.crossing)} one stop right."
+    :give(pause) if advice.lit_tooth is some(tooth) =>
+      "Try pausing {name_of(pause.parade, pause.group)} on beat {pause.beat}:"
+        + " move the lit tooth at {crossing_letter(tooth.crossing)} one stop right."
     :give(pause) => "Try pausing {name_of(pause.parade, pause.group)} on beat {pause.beat}."
     :take_back(index) => {
       pause = game.plan.pauses[index]

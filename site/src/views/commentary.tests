@@ -1,5 +1,7 @@
 import test_tabs { css, open_tab }
-import ../helpers { choose_puzzle, commentary_of, labels_of, tickets_of, verdict_of }
+import ../helpers {
+  choose_puzzle, commentary_of, hold_tooth, labels_of, pull_to, tickets_of, tooth, verdict_of,
+}
 
 with test_tabs
 
@@ -95,5 +97,21 @@ test "in a window of any width, pointing at a group moves nothing that can be cl
       tab.hover("Pause the {name}")
       expect commentary_of(tab).ends_with(words) and tab.bounding_boxes(parts) == before
     }
+  }
+}
+
+test "a drag's longest words don't move the timeline under the pointer" {
+  set_time_limit(120s)
+  tab = open_tab("/")
+  choose_puzzle(tab, 10)
+  for (width, height) in [(1241, 800), (901, 800), (844, 390), (667, 375), (320, 740)] {
+    tab.resize(width, height)
+    hold_tooth(tab, tooth("B", "Brass band"))
+    before = tab.bounding_box(css(".track"))
+    pull_to(tab, 10)
+    expect commentary_of(tab).ends_with("no earlier pause of its own.")
+    expect tab.bounding_box(css(".track")) == before
+    tab.pointer_up()
+    expect tab.bounding_box(css(".track")) == before
   }
 }

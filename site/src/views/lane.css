@@ -168,7 +168,7 @@
   from { scale: 0; }
 }
 
-@media (max-width: 680px) {
+@media (max-width: 680px), (max-height: 520px) {
   .tooth { border-inline-width: 0.5px; }
   .mark { box-shadow: none; }
   .lane { --cross-size: 14px; }

@@ -100,3 +100,12 @@ input:focus-visible ~ .frame .playhead b {
     font-size: 11px;
   }
 }
+
+/* The lanes share what's left of a low window. */
+@media (max-height: 520px) and (min-width: 600px) {
+  .timeline {
+    --lane-height: clamp(32px, (100dvh - 200px) / var(--lanes) - var(--lane-gap), 72px);
+    --lane-gap: 4px;
+    gap: 5px;
+  }
+}

@@ -25,7 +25,10 @@ input {
 
 input:disabled { visibility: hidden; }
 
+input::-webkit-slider-runnable-track { height: auto; background: none; }
+
 input::-webkit-slider-thumb {
+  margin: 0;
   width: max(var(--share), 40px);
   height: 16px;
   appearance: none;
