@@ -65,6 +65,8 @@ test "the first tip and the help teach dragging" {
   for words in ["Drag a tooth into a gap", "Move the focused tooth", "Cancel a drag"] {
     expect tab.has_text(role(:dialog), words)
   }
+
+  expect tab.bounding_box(css("dialog h2")).y > 0.0
 }
 
 test "the help opens and closes, and keeps its keys from the game" {

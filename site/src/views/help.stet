@@ -22,7 +22,7 @@ pub view Instructions() {
 }
 
 pub view HelpDialog() {
-  <dialog.Dialog aria-label="How to play" on.close={commands.set_help(false)}>
+  <dialog.Dialog class="help" aria-label="How to play" on.close={commands.set_help(false)}>
     <h2>"How to play"</h2>
     <Instructions/>
     <p>
