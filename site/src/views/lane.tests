@@ -1,11 +1,15 @@
+import random
 import test_tabs { BrowserTab, css, open_tab }
 import ../helpers {
-  choose_puzzle, labels_of, lane, last_beat_of, scatter_pauses, spans_of, verdict_of, zoom_fully,
+  choose_puzzle, commentary_of, hold_tooth, labels_of, lane, last_beat_of, pull_to, scatter_pauses,
+  span_of, spans_of, tangled_beats, tickets_of, tooth, verdict_of, zoom_fully,
 }
 import ../rules/board { Piece, clashes_in, play_out }
+import ../rules/combs { teeth_of }
 import ../rules/level { Level }
 import ../rules/levels { levels }
 import ../rules/parade { Pause }
+import ../rules/stops { drag_by, parts_per_beat }
 import ../rules/streets { cell_at }
 
 with test_tabs
@@ -85,6 +89,48 @@ test "every puzzle's marks and teeth are those of a plain board, before and afte
 
   pauses = scatter_pauses(tab, levels[index])
   expect_lanes(tab, levels[index], pauses)
+}
+
+test "at any zoom, letting go gives just what was previewed, and one Undo takes it back" {
+  set_time_limit(240s)
+  index = each(6, 9, 11)
+  level = levels[index]
+  teeth = teeth_of(level.town)
+  tab = open_tab("/")
+  choose_puzzle(tab, index + 1)
+  var dice = random.new(u64(index)), plan = level.plan_of([])
+  for _ in 0..4 {
+    id = teeth[dice.below(teeth.size)]
+    side = if level.town.crossings[id.crossing].first == id.spot {
+      ".upper"
+    } else {
+      ":not(.upper)"
+    }
+
+    selector =
+      tooth(crossing_letter(id.crossing), level.town.act_of(id.spot.parade, id.group).title, side)
+    tempo = Int(level.town.parades[id.spot.parade].tempo)
+    for beats in [3 * tempo, -tempo] {
+      (tickets, saved) = (tickets_of(tab), tab.stored(:local, "parades"))
+      arrival = span_of(tab, selector).0
+      hold_tooth(tab, selector)
+      pull_to(tab, arrival + beats)
+      (spans, words) = (spans_of(tab, ".tooth, .flag"), commentary_of(tab))
+      marks = spans_of(tab, ".mark:not(.going)").map(it => it.0).sorted()
+      expect tab.stored(:local, "parades") == saved
+
+      tab.pointer_up()
+      plan = drag_by(level.town, plan, id, beats * parts_per_beat).stop.plan
+      expect spans_of(tab, ".tooth, .flag") == spans and tangled_beats(tab) == marks
+      expect words.contains("with {tickets_of(tab).size} pauses and {verdict_of(tab)}.")
+      tab.click("Undo")
+      expect tickets_of(tab) == tickets
+      tab.click("Redo")
+    }
+
+    expect_lanes(tab, level, plan.pauses)
+    tab.press("+")
+  }
 }
 
 test "on a phone, the crosses on neighboring beats don't cover each other" {
