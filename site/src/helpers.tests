@@ -101,7 +101,9 @@ pub fn span_of(tab: BrowserTab, selector: Str) -> (Int, Int) {
   span
 }
 
-pub fn tangled_beats(tab: BrowserTab) -> List<Int> { spans_of(tab, ".tangle").map(it => it.0).sorted() }
+pub fn tangled_beats(tab: BrowserTab) -> List<Int> {
+  spans_of(tab, ".tangle").map(it => it.0).sorted()
+}
 
 pub fn lane(letter: Str) -> Text { "[aria-label='Crossing {letter}']" }
 
@@ -111,7 +113,11 @@ pub fn tooth(letter: Str, title: Str, side: Str = "") -> Text {
 
 // Presses the mouse on the middle of a tooth's first beat.
 pub fn hold_tooth(tab: BrowserTab, selector: Str) {
-  tab.point_at(css(selector), beat_width_of(tab) / 2.0, tab.bounding_box(css(selector)).height / 2.0)
+  tab.point_at(
+    css(selector),
+    beat_width_of(tab) / 2.0,
+    tab.bounding_box(css(selector)).height / 2.0,
+  )
   tab.pointer_down()
 }
 

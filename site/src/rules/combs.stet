@@ -1,6 +1,6 @@
 // A parade's comb at a crossing has a tooth for each group, as wide as the time that it spends
 // there.
-import ./march { march }
+import ./march { head_at, march }
 import ./parade { Pause }
 import ./show { Show, never_goes_back }
 import ./streets { Spot }
@@ -61,8 +61,25 @@ pub fn teeth_of(town: Town) -> List<ToothId> {
   teeth
 }
 
+// Whether the group's head is short of the crossing on just the timeline's beats before `arrival`.
+pub spec fn is_arrival(
+  town: Town,
+  pauses: [Pause],
+  last_beat: Int,
+  tooth: ToothId,
+  arrival: Int,
+) -> Bool {
+  parade = town.parades.get(tooth.spot.parade) else return false
+  0 <= arrival <= last_beat + 1 and every beat in 0..=last_beat {
+    (beat < arrival)
+      == (head_at(parade, tooth.spot.parade, pauses, tooth.group, beat) < tooth.spot.position)
+  }
+}
+
 // Gives a tooth's first beat, without working out the whole show.
 pub fn arrival_of(town: Town, pauses: [Pause], most_pauses: Size, tooth: ToothId) -> Int {
+  claim is_arrival(town, pauses, town.last_beat(most_pauses), tooth, result)
+
   number = tooth.spot.parade
   tracks = march(town.parades[number], number, pauses, town.last_beat(most_pauses))
   beats_short_of(tracks[tooth.group], tooth.spot.position)

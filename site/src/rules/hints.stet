@@ -32,8 +32,8 @@ pub fn hint_for(level: Level, pauses: [Pause]) -> Hint? {
   }
 
   if finish(level, pauses) is some(added) {
-    first = try added.first()
-    return :give(useful_arrival(level, pauses, first) else first)
+    answer = finish_from_arrival(level, pauses, try added.first()) else added
+    return :give(answer[0])
   }
 
   // The pause that's named is one of the fewest that have to go.
@@ -44,15 +44,17 @@ pub fn hint_for(level: Level, pauses: [Pause]) -> Hint? {
   panic("every puzzle can be cleared at par")
 }
 
-// Gives a pause on an arrival with which the plan can be finished. Each try takes a search, so it
-// begins with the next arrival of a group that's known to need a pause.
-fn useful_arrival(level: Level, pauses: [Pause], known: Pause) -> Pause? {
+// Gives pauses to add for three stars, of which the first is on an arrival. Each try takes a
+// search, so it begins with the next arrival of a group that's known to need a pause.
+fn finish_from_arrival(level: Level, pauses: [Pause], known: Pause) -> List<Pause>? {
+  claim if result is some(added) { added.size > 0 and wins_three_stars(level, pauses + added) }
+
   arrivals =
     teeth_of(level.town).map(it => arrival_pause(level.town, pauses, level.allowance(), it))
   for pause in arrivals.sorted_by(
     it => (Pause { ..known, beat: it.beat } != it, it.beat < known.beat, it.beat)
   ) {
-    if finish(level, pauses + [pause]) is not none { return pause }
+    if finish(level, pauses + [pause]) is some(rest) { return [pause] + rest }
   }
 
   none

@@ -51,6 +51,33 @@ pub proof fn costs_one_step_at_most(
   }
 }
 
+// Where a group is depends only on the pauses so far, for itself and the groups ahead of it.
+pub proof fn ignores_other_pauses(
+  parade: Parade,
+  number: Int,
+  before: [Pause],
+  after: [Pause],
+  group: Int,
+  beat: Int,
+) {
+  require every pause: Pause {
+    before.has(pause) == after.has(pause)
+      or pause.parade != number
+      or pause.group > group
+      or pause.beat > beat
+  }
+
+  claim head_at(parade, number, before, group, beat) == head_at(parade, number, after, group, beat)
+  decreases max(group, 0) + max(beat, 0)
+
+  if 0 <= group < parade.groups.size and beat > 0 {
+    ignores_other_pauses(parade, number, before, after, group, beat - 1)
+    if group > 0 {
+      ignores_other_pauses(parade, number, before, after, group - 1, beat)
+    }
+  }
+}
+
 // Whether there's no empty square between a group and the one ahead of it.
 spec fn is_closed_up(parade: Parade, number: Int, pauses: [Pause], group: Int, beat: Int) -> Bool {
   group > 0

@@ -15,10 +15,17 @@ pub data Trial { pause: Pause, show: Show }
 pub live trial = if game.stars == 0 and game.plan.spare() > 0 { try_pointed() } else { none }
 
 // The show that letting go of the tooth would give.
-live dragged_show = dragging.drag.map(it => Show(game.level.town, it.landing.stop.plan.pauses, game.plan.allowance))
+live dragged_show =
+  dragging.drag.map(it => Show(game.level.town, it.landing.stop.plan.pauses, game.plan.allowance))
 
 // The show that's previewed, or else the present one.
-pub live show = if @dragged_show is some(dragged) { dragged } else if @trial is some(trial) { trial.show } else { game.show }
+pub live show = if @dragged_show is some(dragged) {
+  dragged
+} else if @trial is some(trial) {
+  trial.show
+} else {
+  game.show
+}
 
 // The tangles that the preview would clear, and those that it would cause.
 pub live going = missing_from(@show.tangles, game.show.tangles)
