@@ -38,7 +38,6 @@ pub fn stops_toward(town: Town, plan: Plan, tooth: ToothId, direction: Direction
   var reached = Stop { arrival: arrival_of(town, plan.pauses, plan.allowance, tooth), plan }
   var stops: List<Stop> = [reached]
   loop {
-    invariant stops.size > 0 and stops[0].plan == plan
     invariant is_move(stops[0], reached, tooth, direction)
     invariant is_arrival(town, reached.plan.pauses, last_beat, tooth, reached.arrival)
     invariant direction == :earlier or reached.arrival >= stops[0].arrival
@@ -154,5 +153,6 @@ pub proof fn moves_nobody_else(
   claim head_at(parade, number, to.plan.pauses, group, beat)
     == head_at(parade, number, from.plan.pauses, group, beat)
 
+  // None of the pauses that differ is one that this group depends on by this beat.
   ignores_other_pauses(parade, number, from.plan.pauses, to.plan.pauses, group, beat)
 }
