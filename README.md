@@ -23,6 +23,13 @@ The page is written in Stet, whose pages are experimental. It has been tried onl
     stet test --thorough --scripts    # most page tests need Chromium
     stet release                      # writes the site to site/dist
 
+## Questions for the owner
+
+- A drag "leaves the playhead where it is", but is also a change "like any other". One that clears
+  the last tangle still plays the show from the start. Should it stay put?
+- A hint still goes once the playhead has moved so that a click would give another pause, and its
+  tooth goes dark with it. Should the tooth stay lit, since moving it would still be right?
+
 ## The rules
 
 The town has one clock, which counts whole beats. A parade's own beats are every first, second,
@@ -95,6 +102,18 @@ These hold for any parades and any pauses, and not only for the twelve puzzles.
 - A tooth covers just the beats on which its group is on the crossing. Two teeth overlap on just
   the beats that are tangles.
 
+**Moving a tooth**
+
+- A move changes only that group's pauses, within the allowance. Going later only adds pauses, and
+  going earlier only takes them back.
+- It never moves a group ahead or another parade, and going later changes nothing before the
+  tooth's old arrival.
+- The arrival that's given for a stop is the one that its pauses lead to.
+- Of the stops that are listed, the nearest is picked, and in a tie the one that's listed first.
+  That the list has the right stops, in order, is only tested.
+- The pan that's worked out to show a stretch of the timeline does show it, or its start if it's too
+  wide, and never goes past either end.
+
 **The fewest pauses, and hints**
 
 - The solver's answer clears every tangle, and no answer with fewer pauses does. If it finds none
@@ -129,12 +148,19 @@ at par, is checked at run time.
   fewer" rests on that test and the solver's proof.
 - That hints take back as few pauses as they can, never ask for one of those again, and end in
   three stars.
+- That a hint prefers an arrival. A test follows the hints from no pauses in all twelve puzzles.
+- Which stops a tooth has. Drawn drags are compared with the plain board. The reason why a tooth
+  goes no further is tested on examples.
+- That letting go gives what was previewed, saves nothing until then, and is one step for Undo. A
+  page test checks that on three puzzles at every zoom, and that the teeth and marks are then on the
+  plain board's beats.
 - That a route takes its corners in order, without doubling back.
 - All that's drawn. For all twelve puzzles, page tests compare the timeline's marks and teeth, and
   the map's groups and marks, with the plain board. They do so with no pauses and with one set that
   uses up the allowance, for which they read the map on every beat. The previews, the bubbles and
-  the words are read back on a few puzzles. One test checks, at eight widths, that a preview moves
-  nothing. No test looks at colors, or at what covers what.
+  the words are read back on a few puzzles. One test checks, at twelve widths, that a preview moves
+  nothing. Others check that crosses cover no neighbor or portrait at full zoom, and no neighbor on
+  a phone's whole timeline, and that every puzzle fits 844x390. No test looks at colors.
 - All the controls. Page tests play all twelve puzzles to the end, and check after each event that
   every pause in the plan fits its puzzle.
 - Reading and writing the browser's storage, with one tab or two. Page tests check after each event
@@ -145,11 +171,14 @@ at par, is checked at run time.
 
 | In site/src | What it has |
 |-|-|
-| rules/ | The rules, with no vars or views. Start at march.stet, march_laws.stet and show.stet. The puzzles are in levels.stet. The solver's proof is in lag_laws.stet and solver_laws.stet, and the plain board in board.tests |
-| state/ | The open puzzle, the playhead, and what the player can do |
+| rules/ | The rules, with no vars or views. Start at march.stet, march_laws.stet and show.stet. The puzzles are in levels.stet, and a tooth's moves in stops.stet. The solver's proof is in lag_laws.stet and solver_laws.stet, and the plain board in board.tests |
+| state/ | The open puzzle, the playhead, the drag, the zoom, and what the player can do |
 | views/ | The map, the timeline and the panels, with their styles |
 | art/ | The drawings, the map's geometry and the music |
 
 It uses Stet's look, icons, dialog, toasts, tooltips, shortcuts and undo. It leaves out
 extra/zoomable, since the whole town has to be in sight while the timeline is dragged, and the
-roster has a large button for each group where the map is small.
+roster has a large button for each group where the map is small. Nor does that suit the timeline,
+which zooms only sideways and keeps dragging for the teeth and the playhead, and its buttons can't
+say "Whole timeline". It leaves out extra/gestures, which takes a second finger for a pinch, and
+ten pixels of a drag for a tap. That's three beats on a phone.
