@@ -17,9 +17,6 @@ pub data Drag { tooth: ToothId, landing: Landing }
 pub var holder: Int? = none
 var grip: Grip? = none
 
-// A tooth hears of a press just before the track does.
-var pressed_tooth: ToothId? = none
-
 // Why the last tooth that the player tried stayed where it was.
 pub var refusal: (ToothId, Obstacle)? = none
 
@@ -47,11 +44,8 @@ task forget_refusal_on_moving_on {
 
 pub fn forget_refusal() { @refusal = none }
 
-pub fn note_tooth(tooth: ToothId) { @pressed_tooth = tooth }
-
 // This and the next three take the track's events.
-pub fn press(event: PointerEvent) {
-  pressed = @pressed_tooth.take()
+pub fn press(event: PointerEvent, pressed: ToothId?) {
   if event.button != 0 or (@holder is some(other) and other != event.id) { return }
   @holder = event.id
   @grip = pressed.map(tooth => Grip {

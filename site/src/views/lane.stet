@@ -1,6 +1,7 @@
 // One crossing on the timeline: a comb from above, a comb from below, and marks where they clash.
+import browser
 import ../art/cast { crossing_letter, team_of }
-import ../rules/combs { Tooth, ToothId, comb_at }
+import ../rules/combs { Tooth, ToothId, comb_at, teeth_of }
 import ../rules/streets { Crossing, Spot }
 import ../rules/tangles { Tangle }
 import ../state/advice
@@ -77,10 +78,21 @@ view Comb(crossing: Int, spot: Spot, is_upper: Bool) {
   </div>
 }
 
+fn key_of(id: ToothId) -> Text { "{id.crossing} {id.spot.parade} {id.spot.position} {id.group}" }
+
+// This goes by the point and not by the event's target, since a browser gives a finger's press to
+// any tooth that's near, which would leave no gaps to scrub in.
+pub fn tooth_under(event: PointerEvent) -> ToothId? {
+  element = try document.element_from_point(event.client_x, event.client_y)
+  found = try element.get_attribute("data-tooth")
+  teeth_of(game.level.town).first_where(it => key_of(it) == found)
+}
+
 view MovableTooth(id: ToothId, tooth: Tooth) {
   act = game.level.town.act_of(id.spot.parade, id.group)
 
   <div
+    data-tooth={key_of(id)}
     class="tooth"
     class.pointed={preview.is_pointed_at(id.spot.parade, id.group)}
     class.held={dragging.drag?.tooth == id}
@@ -93,7 +105,6 @@ view MovableTooth(id: ToothId, tooth: Tooth) {
     aria-keyshortcuts="Shift+ArrowRight Shift+ArrowLeft"
     style.left="{percent_of(tooth.from)}%"
     style.width="{percent_of(tooth.until - tooth.from)}%"
-    on.pointerdown={dragging.note_tooth(id)}
     on.keydown={commands.press_on_tooth(id, event)}
   >
     <Portrait act={act}/>

@@ -5,7 +5,7 @@ import ../state/clock
 import ../state/dragging
 import ../state/game
 import ../state/viewport
-import ./lane { Lane, percent_of }
+import ./lane { Lane, percent_of, tooth_under }
 import ./ruler { Ruler }
 
 pub view Timeline() {
@@ -47,7 +47,7 @@ view Track() {
     class.dragging={dragging.drag is not none}
     style.width="{viewport.zoom.percent}%"
     style.min-width="{viewport.least_width}px"
-    on.pointerdown={dragging.press(event)}
+    on.pointerdown={dragging.press(event, tooth_under(event))}
     on.pointermove={dragging.move(event)}
     on.pointerup={dragging.lift(event)}
     on.pointercancel={dragging.interrupt(event)}
