@@ -78,7 +78,9 @@ view Comb(crossing: Int, spot: Spot, is_upper: Bool) {
   </div>
 }
 
-fn key_of(id: ToothId) -> Text { "{id.crossing} {id.spot.parade} {id.spot.position} {id.group}" }
+fn key_of(id: ToothId) -> Text {
+  "{id.crossing} {id.spot.parade} {id.spot.position} {id.group}"
+}
 
 // This goes by the point and not by the event's target, since a browser gives a finger's press to
 // any tooth that's near, which would leave no gaps to scrub in.
