@@ -25,10 +25,11 @@ The page is written in Stet, whose pages are experimental. It has been tried onl
 
 ## Questions for the owner
 
-- A drag "leaves the playhead where it is", but is also a change "like any other". One that clears
-  the last tangle still plays the show from the start. Should it stay put?
-- A hint still goes once the playhead has moved so that a click would give another pause, and its
-  tooth goes dark with it. Should the tooth stay lit, since moving it would still be right?
+- The timeline's end was to stay put whatever the pauses. But pauses can push a tooth past it, and
+  even a tangle: in Three’s a Crowd, two pauses each for the train and the whale tangle them on beat
+  34, and the end is 33. SPEC.md has every tangle marked, so the timeline stretches for just those
+  pauses, as described below. Is that right? An end that never moves would have to leave room for
+  the whole allowance, which is the long timeline that was trimmed.
 
 ## The rules
 
@@ -38,6 +39,17 @@ to pause or the group ahead is in the way. Nobody hurries to catch up.
 
 A pause lasts one of its parade's own beats, so it's longer in a slower parade. Groups in a tangle
 march on, so that all the later tangles can be seen too.
+
+**The timeline's end.** It's two beats after the last beat that any tooth covers with no pauses. The
+ruler, scrubbing, Next beat, panning and Play all stop there, and Play then starts again from 0.
+
+- The end moves only if a tooth, a tangle or a pause would be past it. The timeline then stretches
+  just far enough to hold them, and goes back when they do. A playhead that's left past the end goes
+  to the end, and Play stops.
+- A pause can't be given or moved past the end. One that's already there is kept, such as one that
+  was saved when the timeline was longer.
+- A preview never moves the end. A tooth that would run past it is cut off there, and a label gives
+  the beats that it would cover.
 
 **Stops.** A tooth's *arrival* is its first beat. Its *stops* are its present arrival, and those
 that these changes give. Where several give the same arrival, the fewest changes are used.
@@ -53,8 +65,8 @@ that these changes give. Where several give the same arrival, the fewest changes
   come, and the words count the pauses and tangles. Nothing is saved, and no star is won.
 - Letting go makes just that change, as one step for Undo. Escape, an interrupted touch, or any
   other change of pauses or puzzle cancels it. A second finger is ignored.
-- A drag or a move by key stops Play, and leaves the playhead where it is. If it clears the last
-  tangle, the show then plays from the start, as after any other change that does.
+- A drag or a move by key stops Play, and leaves the playhead where it is.
+- One that clears the last tangle plays the show from the start, as any other change that does.
 - At a tooth's last stop, the words say why it goes no further. If pauses ahead make it late, they
   name the nearest group whose pauses do, which may not be the one just in front.
 - Where teeth overlap, the lane's upper half picks the upper one, and its lower half the lower.
@@ -63,7 +75,8 @@ that these changes give. Where several give the same arrival, the fewest changes
 
 **Hints.** Hint prefers a pause on an arrival. It then lights that tooth, brings it into view and
 names its crossing. A hint to pause a group shows only while a click on the group would give that
-very pause. Its words take the place of those about a group that's pointed at, but not a drag's.
+very pause, and its tooth goes dark when it goes. Its words take the place of those about a group
+that's pointed at, but not a drag's.
 
 **Zoom.** Each puzzle opens whole, and three steps of zoom reach at least 32 pixels a beat. The
 slider under the lanes pans, as does scrolling sideways, and neither moves the playhead. Zooming, or
