@@ -70,7 +70,7 @@ pub fn find_tangles(
 }
 
 // Finds the one group that's on a spot, if any is.
-fn group_on(
+pub fn group_on(
   town: Town,
   pauses: [Pause],
   tracks: [List<List<Int>>],
