@@ -26,8 +26,8 @@ The page is written in Stet, whose pages are experimental. It has been tried onl
 ## Questions for the owner
 
 - The timeline's end was to stay put whatever the pauses. But pauses can push a tooth past it, and
-  even a tangle: in Three’s a Crowd, two pauses each for the train and the whale tangle them on beat
-  34, and the end is 33. SPEC.md has every tangle marked, so the timeline stretches for just those
+  even a tangle: in Three’s a Crowd, two pauses each for the train and the whale tangle them up to
+  beat 35, and the end is 33. SPEC.md has every tangle marked, so the timeline stretches for just those
   pauses, as described below. Is that right? An end that never moves would have to leave room for
   the whole allowance, which is the long timeline that was trimmed.
 

@@ -23,8 +23,8 @@ test "the fullest puzzles fit a phone, and a finger can scrub and pause" {
 
   choose_puzzle(tab, 1)
   width = tab.bounding_box(css(".track")).width
-  tab.finger_down(css(".track"), width * 0.5 / 18.0, 50.0)
-  tab.finger_move(css(".track"), width * 6.5 / 18.0, 50.0)
+  tab.finger_down(css(".track"), width * 0.5 / 16.0, 50.0)
+  tab.finger_move(css(".track"), width * 6.5 / 16.0, 50.0)
   tab.finger_up()
   tab.tap("Pause the whale")
   expect tickets_of(tab) == ["Whale, beat 8"]

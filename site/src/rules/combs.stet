@@ -61,7 +61,7 @@ pub fn teeth_of(town: Town) -> List<ToothId> {
   teeth
 }
 
-// Whether the group's head is short of the crossing on just the timeline's beats before `arrival`.
+// Whether the group's head is short of the crossing on just the show's beats before `arrival`.
 pub spec fn is_arrival(
   town: Town,
   pauses: [Pause],

@@ -3,6 +3,7 @@ import ./moves { next_step }
 import ./samples { pause }
 import ./show { Show }
 import ./streets { Spot }
+import ./timeline { timeline_end }
 
 test "a hint names the pause that's at fault, even if it isn't the latest" {
   expect hint_for(levels[0], []) == :give(pause(1, 1, 8))
@@ -33,7 +34,7 @@ test "hints lead to three stars from any plan" (
 ) {
   set_time_limit(120s)
   level = levels[Int(pick) % levels.size]
-  beats: u8 = if is_early { 13 } else { 106 }  // The longest timeline ends on beat 105.
+  beats: u8 = if is_early { 13 } else { 106 }  // The longest show ends on beat 105.
   var plan =
     level.plan_of(picks.map(((number, group, beat)) => pause(number % 3, group % 5, beat % beats)))
   for _ in 0..level.allowance() + level.par {
@@ -43,6 +44,7 @@ test "hints lead to three stars from any plan" (
       :give(wanted) => {
         track = Show(level.town, plan.pauses, plan.allowance).tracks[wanted.parade][wanted.group]
         expect next_step(track, wanted.beat - 1) == wanted.beat
+        expect wanted.beat <= timeline_end(level.town, plan.pauses)
         expect plan.add(wanted)
       }
     }

@@ -33,7 +33,7 @@ pub fn Level.stars(self, pauses: Size, tangled_beats: Size) -> Stars {
   (3 - (pauses - @par)).clamp(0, 3)
 }
 
-// Whether a pause is for one of the puzzle's groups, on one of its parade's beats on the timeline.
+// Whether a pause is for one of the puzzle's groups, on one of its parade's beats in the show.
 pub spec fn fits(town: Town, last_beat: Int, pause: Pause) -> Bool {
   parade = town.parades.get(pause.parade) else return false
   0 <= pause.group < parade.groups.size
@@ -42,7 +42,7 @@ pub spec fn fits(town: Town, last_beat: Int, pause: Pause) -> Bool {
 }
 
 // Makes a plan of saved pauses. They could have been saved by another version, or by hand, so any
-// that this puzzle couldn't have been given are left out.
+// that don't fit this puzzle's show are left out. The timeline stretches to the rest.
 pub fn Level.plan_of(self, pauses: [Pause]) -> Plan {
   spec end = @town.last_beat(@allowance())
   claim result.allowance == @allowance()
@@ -66,8 +66,8 @@ pub fn Level.plan_of(self, pauses: [Pause]) -> Plan {
     invariant if is_plan { plan.pauses == pauses[..at] }
 
     parade = @town.parades.get(pause.parade) else continue
-    is_on_timeline = parade.steps_on(pause.beat) and pause.beat <= last_beat
-    if is_on_timeline and 0 <= pause.group < parade.groups.size { plan.add(pause) }
+    is_in_show = parade.steps_on(pause.beat) and pause.beat <= last_beat
+    if is_in_show and 0 <= pause.group < parade.groups.size { plan.add(pause) }
   }
 
   plan

@@ -20,21 +20,21 @@ pub spec fn never_goes_back(track: [Int]) -> Bool {
   every beat in 1..track.size { track[beat - 1] <= track[beat] }
 }
 
-// The show lasts as long for any number of pauses up to `most_pauses`, so that the timeline holds
-// still.
+// The show lasts as long for any number of pauses up to `most_pauses`, so that two shows can be
+// compared beat by beat.
 pub fn Show.new(town: Town, pauses: [Pause], most_pauses: Size) -> Show {
   require pauses.size <= most_pauses
   claim result.last_beat == town.last_beat(most_pauses)
   claim result.tracks.size == town.parades.size
     and are_tracks(result.tracks, town, pauses, result.last_beat)
 
-  // Nobody is on a crossing once the timeline is over.
+  // Nobody is on a crossing once the show is over.
   claim every crossing in town.crossings {
     is_empty_after(town, pauses, crossing.first, result.last_beat)
       and is_empty_after(town, pauses, crossing.second, result.last_beat)
   }
 
-  // This covers every beat, and not just those on the timeline.
+  // This covers every beat, and not just those in the show.
   claim every tangle: Tangle {
     result.tangles.has(tangle) == is_tangle(town, pauses, tangle)
   }
@@ -45,7 +45,7 @@ pub fn Show.new(town: Town, pauses: [Pause], most_pauses: Size) -> Show {
 
   tangles = find_tangles(town, pauses, tracks, last_beat)
 
-  // The timeline leaves room for every pause, at both sides of each crossing.
+  // The show leaves room for every pause, at both sides of each crossing.
   prove every crossing in town.crossings {
     is_empty_after(town, pauses, crossing.first, last_beat)
       and is_empty_after(town, pauses, crossing.second, last_beat)

@@ -1,5 +1,5 @@
-import test_tabs { css, open_tab, wait }
-import ../helpers { beat_of, scrub }
+import test_tabs { css, open_tab, role, wait }
+import ../helpers { beat_of, choose_puzzle, drag_tooth, last_beat_of, scrub, tickets_of, tooth }
 
 with test_tabs
 
@@ -9,7 +9,9 @@ test "playing goes a beat at a time, stops at the end, and then starts over" {
   wait(1s)
   expect beat_of(tab) == 3
   wait(10s)
-  expect beat_of(tab) == 17
+  expect beat_of(tab) == 15
+  tab.click("Next beat")
+  expect beat_of(tab) == 15
   tab.click("Play")
   wait(400ms)
   tab.click("Stop")
@@ -26,9 +28,9 @@ test "moving the playhead stops the playing, and never leaves the timeline" {
   tab.click("Next beat")
   wait(2s)
   expect beat_of(tab) == 3
-  scrub(tab, 17)
+  scrub(tab, 15)
   tab.click("Next beat")
-  expect beat_of(tab) == 17
+  expect beat_of(tab) == 15
   tab.click("Back to the start")
   expect beat_of(tab) == 0
 }
@@ -50,4 +52,48 @@ test "clearing the last tangle plays the show from the start" {
   wait(700ms)
   expect beat_of(tab) == 2 and tab.is_visible("Stop")
   expect tab.count(css(".confetti")) == 1 and tab.is_disabled("Next tangle")
+}
+
+test "a drag that clears the last tangle plays the show from the start to the end" {
+  tab = open_tab("/")
+  scrub(tab, 12)
+  drag_tooth(tab, tooth("A", "Cake"), 10)
+  expect tickets_of(tab) == ["Cake, beat 8"] and tab.is_visible(role(:img, "3 of 3 stars"))
+  wait(700ms)
+  expect beat_of(tab) == 2
+  wait(10s)
+  expect beat_of(tab) == 15 and tab.is_visible("Play")
+}
+
+test "when the timeline shrinks to the playhead or past it, the playhead stops at the end" {
+  tab = open_tab("/")
+  tab.store(
+    :local,
+    "parades",
+    `{"records":{"Opening Day":{"pauses":[{"parade":0,"group":0,"beat":17}]}}}`,
+  )
+  (start, plays) = each((17, false), (16, true), (15, true), (14, true))
+  scrub(tab, start)
+  if plays { tab.click("Play") }
+  tab.click("Clear all pauses")
+  expect beat_of(tab) == min(start, 15)
+  wait(2s)
+  expect beat_of(tab) == 15 and last_beat_of(tab) == 15 and tab.is_visible("Play")
+  tab.click("Undo")
+  expect beat_of(tab) == 15 and last_beat_of(tab) == 17
+}
+
+test "a change that shrinks the timeline and clears the last tangle still plays the show" {
+  tab = open_tab("/")
+  choose_puzzle(tab, 5)
+  for _ in 0..3 {
+    tab.click("Hint")
+    tab.click(css(".hinted"))
+  }
+
+  for _ in 0..2 { tab.press_in(css(tooth("B", "Whale")), "shift+right") }
+  scrub(tab, 35)
+  drag_tooth(tab, tooth("B", "Whale"), 27)
+  wait(700ms)
+  expect last_beat_of(tab) == 33 and beat_of(tab) == 2 and tab.is_visible("Stop")
 }

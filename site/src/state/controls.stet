@@ -10,7 +10,8 @@ import ./viewport
 
 // The pause that picking a group would add now.
 pub fn pause_for(parade: Int, group: Int) -> Pause? {
-  Pause { parade, group, beat: try next_step(game.show.tracks[parade][group], clock.beat) }
+  track = game.show.tracks[parade][group][..game.last_beat + 1]
+  Pause { parade, group, beat: try next_step(track, clock.beat) }
 }
 
 pub fn mark_time(parade: Int, group: Int) {

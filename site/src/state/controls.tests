@@ -48,7 +48,7 @@ test "a pause beyond the allowance is refused" {
 
 test "a pause after the end of the timeline is refused" {
   tab = open_tab("/")
-  scrub(tab, 17)
+  scrub(tab, each(14, 15))  // The cake's next step is on beat 16.
   tab.click("Pause the cake")
   expect tab.is_visible("That group has no steps left. Go back along the timeline first.")
 }

@@ -118,8 +118,8 @@ pub fn nudge(tooth: ToothId, direction: Direction) {
   }
 }
 
-fn beat_width(event: PointerEvent) -> F64 { event.width / F64(game.show.last_beat + 1) }
+fn beat_width(event: PointerEvent) -> F64 { event.width / F64(game.last_beat + 1) }
 
 fn seek_to(beats: F64) {
-  clock.drag_to(beats.floor().to_int_clamped(0, game.show.last_beat))
+  clock.drag_to(beats.floor().to_int_clamped(0, game.last_beat))
 }

@@ -1,6 +1,8 @@
 import random
 import test_tabs { css, open_tab, wait }
-import ../helpers { beat_of, labels_of, choose_puzzle, tickets_of, verdict_of }
+import ../helpers {
+  beat_of, labels_of, choose_puzzle, last_beat_of, spans_of, tickets_of, verdict_of,
+}
 
 with test_tabs
 
@@ -146,12 +148,25 @@ test "two tabs on one puzzle show the same pauses, and a new one keeps all the r
 
 test "a pause that's moved to the very end of the timeline is saved there" {
   tab = open_tab("/")
-  tab.type("Beat", "15")
+  tab.type("Beat", "13")
   tab.click("Pause the ducks")
-  tab.click("Later: Ducks, beat 16")
-  expect tab.is_disabled("Later: Ducks, beat 17")
+  tab.click("Later: Ducks, beat 14")
+  expect tab.is_disabled("Later: Ducks, beat 15")
   tab.reload()
-  expect tickets_of(tab) == ["Ducks, beat 17"]
+  expect tickets_of(tab) == ["Ducks, beat 15"]
+}
+
+test "stars and pauses that were saved when the timeline was longer are all kept" {
+  tab = open_tab("/")
+  pauses = `[{"parade":1,"group":1,"beat":8},{"parade":0,"group":2,"beat":17}]`
+  tab.store(:local, "parades", `{"records":{"Opening Day":{"stars":3,"pauses":` + pauses + "}}}")
+  tab.reload()
+  expect tickets_of(tab) == ["Cake, beat 8", "Ducks, beat 17"] and verdict_of(tab) == "All clear!"
+  expect spans_of(tab, ".flag") == [(8, 8), (17, 17)] and last_beat_of(tab) == 17
+  tab.click("Choose a puzzle")
+  tab.click("Opening Day, 3 of 3 stars")
+  tab.click("Take back: Ducks, beat 17")
+  expect last_beat_of(tab) == 15
 }
 
 test "damaged progress doesn't stop the page" {

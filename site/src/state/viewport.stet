@@ -16,7 +16,7 @@ pub var zoom = Zoom.whole
 var frame_width: Size = 1
 var left = 0
 
-live beats = game.show.last_beat + 1
+live beats = game.last_beat + 1
 pub live least_width = @zoom.least_beat_width * @beats
 
 pub live pan = Pan {

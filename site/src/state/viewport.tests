@@ -1,7 +1,7 @@
 import test_tabs { css, open_tab, wait }
 import ../helpers {
   beat_of, beat_width_of, choose_puzzle, commentary_of, is_in_view, open_phone, scrub, span_of,
-  spans_of, tangled_beats, tickets_of, tooth, zoom_fully,
+  last_beat_of, spans_of, tangled_beats, tickets_of, tooth, zoom_fully,
 }
 
 with test_tabs
@@ -61,14 +61,14 @@ test "moving the playhead brings it into view, even if it stays on its beat" {
   choose_puzzle(tab, 10)
   zoom_fully(tab)
   for button in ["Back to the start", "Next tangle", "Next beat", "Previous beat", "Play"] {
-    tab.type("Pan the timeline", "80")
+    tab.type("Pan the timeline", "70")
     expect not is_in_view(tab, ".playhead")
     tab.click(button)
     wait(1s)
     expect is_in_view(tab, ".playhead")
   }
 
-  scrub(tab, 105)
+  scrub(tab, 85)
   expect is_in_view(tab, ".playhead")
 }
 
@@ -100,10 +100,10 @@ test "on a phone, a finger zooms in, pans to a tooth and drags it" {
   choose_puzzle(tab, 10)
   for _ in 0..3 { tab.tap("Zoom in") }
 
-  // The thumb is 40 pixels wide, and beat 31.5 is about a third of the way along.
+  // The thumb is 40 pixels wide, and beat 31.5 is about two fifths of the way along.
   travel = tab.bounding_box("Pan the timeline").width - 40.0
   tab.finger_down("Pan the timeline", 20.0, 14.0)
-  tab.finger_move("Pan the timeline", 20.0 + travel * 0.325, 14.0)
+  tab.finger_move("Pan the timeline", 20.0 + travel * 0.41, 14.0)
   tab.finger_up()
   train = tooth("A", "Train")
   expect is_in_view(tab, train) and beat_of(tab) == 0
@@ -116,4 +116,36 @@ test "on a phone, a finger zooms in, pans to a tooth and drags it" {
   tab.finger_up()
   expect tickets_of(tab) == ["Train, beat 32"]
   expect tangled_beats(tab) == [21, 22, 23, 42, 43, 56, 66, 67]
+}
+
+test "panning stops at the end of the timeline" {
+  tab = open_phone(360, 740)
+  choose_puzzle(tab, 9)
+  zoom_fully(tab)
+  tab.press_in("Pan the timeline", "end")
+  dragon = tooth("B", "Dragon")
+  expect tab.texts(css(".ruler span")).last() == "37"
+    and is_in_view(tab, ".ruler span:last-of-type")
+  expect span_of(tab, dragon) == (30, 35) and is_in_view(tab, dragon) and beat_of(tab) == 0
+
+  panned = tab.bounding_box(css(".track"))
+  tab.scroll_by(css("#timeline-frame"), 300.0, 0.0)
+  expect tab.bounding_box(css(".track")) == panned
+  tab.click("Whole timeline")
+  expect is_in_view(tab, ".track") and last_beat_of(tab) == 37
+}
+
+test "a zoomed timeline follows a tooth that stretches it, and comes back with Undo" {
+  tab = open_phone(360, 740)
+  choose_puzzle(tab, 9)
+  zoom_fully(tab)
+  dragon = tooth("B", "Dragon")
+  for end in [37, 39, 41] {
+    tab.press_in(css(dragon), "shift+right")
+    expect last_beat_of(tab) == end and span_of(tab, dragon) == (end - 5, end)
+    expect is_in_view(tab, dragon)
+  }
+
+  for _ in 0..3 { tab.press("ctrl+z") }
+  expect last_beat_of(tab) == 37 and is_in_view(tab, ".ruler span:last-of-type")
 }

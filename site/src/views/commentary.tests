@@ -12,8 +12,8 @@ test "pointing at a group says who it would hold up, and outlines where the teet
     == "Pausing the whale on beat 2 would hold up nobody else. That makes 1 pause and 2 tangles."
   expect tab.count(css(".ghost-tooth")) == 1 and tickets_of(tab).is_empty()
 
-  // Beats 6 and 7 of 18 start a third of the way along, and take up a ninth.
-  beats_6_and_7 = "[style*='left: 33.33'][style*='width: 11.11']"
+  // Beats 6 and 7 of 16 start three eighths of the way along, and take up an eighth.
+  beats_6_and_7 = "[style*='left: 37.5%'][style*='width: 12.5%']"
   expect tab.count(css(".ghost-tooth{beats_6_and_7}")) == 1
   tab.click("Pause the whale")
   expect tab.count(css(".tooth.pointed{beats_6_and_7}")) == 1

@@ -12,7 +12,7 @@ import ../state/preview
 import ./portrait { Portrait }
 
 // How much of the timeline's width some beats take up.
-pub fn percent_of(beats: Int) -> F64 { F64(beats) * 100.0 / F64(game.show.last_beat + 1) }
+pub fn percent_of(beats: Int) -> F64 { F64(beats) * 100.0 / F64(game.last_beat + 1) }
 
 pub view Lane(index: Int, crossing: Crossing) {
   <div class="lane" role="group" aria-label="Crossing {crossing_letter(index)}">
@@ -103,7 +103,7 @@ view MovableTooth(id: ToothId, tooth: Tooth) {
     tabindex="0"
     aria-label="{act.title}, from beat {tooth.from} to {tooth.until - 1}"
     aria-valuenow={tooth.from}
-    aria-valuemax={game.show.last_beat}
+    aria-valuemax={game.last_beat}
     aria-keyshortcuts="Shift+ArrowRight Shift+ArrowLeft"
     style.left="{percent_of(tooth.from)}%"
     style.width="{percent_of(tooth.until - tooth.from)}%"

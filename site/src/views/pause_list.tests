@@ -11,7 +11,7 @@ test "a pause can be moved, until it's too late to help" {
   expect tickets_of(tab) == ["Cake, beat 8"] and verdict_of(tab) == "All clear!"
   tab.click("Later: Cake, beat 8")
   expect verdict_of(tab) == "1 tangle"
-  expect tab.count(css(".flag.team-gold[style*='left: 55.55']")) == 1  // That is 10 beats of 18.
+  expect tab.count(css(".flag.team-gold[style*='left: 62.5%']")) == 1  // That is 10 beats of 16.
   tab.click("Cake, beat 10")
   expect beat_of(tab) == 10
   tab.click("Earlier: Cake, beat 10")

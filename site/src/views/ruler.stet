@@ -11,12 +11,12 @@ const banner_width = 18
 pub view Ruler() {
   spacing = match viewport.zoom {
     :full => 1
-    :whole if game.show.last_beat > 40 => 10
+    :whole if game.last_beat > 40 => 10
     else => 5
   }
 
   <div class="ruler" style.background-size="{percent_of(1)}% 5px" aria-hidden="true">
-    for beat in 0..=game.show.last_beat if beat % spacing == 0 {
+    for beat in 0..=game.last_beat if beat % spacing == 0 {
       <span style.left="{percent_of(beat)}%" style.width="{percent_of(1)}%">{beat}</span>
     }
     <Flags/>

@@ -22,7 +22,7 @@ pub view Timeline() {
       type="range"
       aria-label="Beat"
       min="0"
-      max={game.show.last_beat}
+      max={game.last_beat}
       value={clock.beat}
       on.input={clock.seek(value)}
     />

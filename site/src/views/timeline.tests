@@ -1,6 +1,9 @@
 import random
-import test_tabs { css, open_tab }
-import ../helpers { beat_of, labels_of, choose_puzzle, verdict_of }
+import test_tabs { css, open_tab, role, wait }
+import ../helpers {
+  beat_of, choose_puzzle, commentary_of, drag_tooth, labels_of, lane, last_beat_of, span_of,
+  spans_of, tickets_of, tooth, verdict_of,
+}
 
 with test_tabs
 
@@ -49,16 +52,16 @@ test "each lane has its own crossing's teeth and tangles" {
 test "a drag that the browser cancels lets go of the playhead" {
   tab = open_tab("/")
   width = tab.bounding_box(css(".track")).width
-  tab.point_at(css(".track"), width * 2.5 / 18.0, 10.0)
+  tab.point_at(css(".track"), width * 2.5 / 16.0, 10.0)
   tab.pointer_down()
   tab.fire_event(css(".track"), "pointercancel")
-  tab.point_at(css(".track"), width * 9.5 / 18.0, 10.0)
+  tab.point_at(css(".track"), width * 9.5 / 16.0, 10.0)
   expect beat_of(tab) == 2
 }
 
 test "a second finger doesn't take the playhead from the one that's dragging it" {
   tab = open_tab("/")
-  beat_width = tab.bounding_box(css(".track")).width / 18.0
+  beat_width = tab.bounding_box(css(".track")).width / 16.0
   tab.finger_down(css(".track"), 2.5 * beat_width, 50.0)
   tab.finger_down(css(".track"), 12.5 * beat_width, 50.0, finger: 2)
   expect beat_of(tab) == 2
@@ -70,11 +73,11 @@ test "a second finger doesn't take the playhead from the one that's dragging it"
 test "the playhead follows one finger until that's lifted, whatever the others do" {
   set_time_limit(120s)
   tab = open_tab("/")
-  beat_width = tab.bounding_box(css(".track")).width / 18.0
+  beat_width = tab.bounding_box(css(".track")).width / 16.0
   var dice = random.new(each(1, 2))
   var down = Set<Int>(), leader: Int? = none, expected = 0
   for _ in 0..40 {
-    (finger, beat) = (1 + dice.below(3), dice.below(18))
+    (finger, beat) = (1 + dice.below(3), dice.below(16))
     x = (F64(beat) + 0.5) * beat_width
     if down.add(finger) {
       tab.finger_down(css(".track"), x, 10.0, finger: finger)
@@ -90,4 +93,66 @@ test "the playhead follows one finger until that's lifted, whatever the others d
     if leader == finger { expected = beat }
     expect beat_of(tab) == expected
   }
+}
+
+test "with no pauses, each timeline has two empty beats after its last tooth" {
+  set_time_limit(120s)
+  tab = open_tab("/")
+  for index, end in [15, 23, 39, 27, 33, 70, 71, 73, 37, 85, 52, 61] {
+    choose_puzzle(tab, index + 1)
+    expect last_beat_of(tab) == end and spans_of(tab, ".tooth").map(it => it.1).max() == end - 2
+  }
+}
+
+test "the beats up to the end fill the timeline's width" {
+  tab = open_tab("/")
+  width = tab.bounding_box(css(".track")).width
+  choose_puzzle(tab, 12)
+  expect tab.bounding_box(css(".track")).width == width
+  expect (tab.bounding_box(css(".playhead")).width * 62.0 - width).abs() < 1.0
+  expect span_of(tab, tooth("C", "Dragon")) == (51, 59)
+  expect ["A", "B", "C", "D"].map(it => spans_of(tab, "{lane(it)} .mark").map(span => span.0))
+    == [[7, 11], [15, 19], [34, 35], [19, 20]]
+}
+
+test "dragging along the ruler past its right end gives the last beat" {
+  tab = open_tab("/")
+  tab.point_at(css(".ruler"), 3.0, 10.0)
+  tab.pointer_down()
+  tab.point_at(css(".ruler"), tab.bounding_box(css(".ruler")).width + 60.0, 10.0)
+  expect beat_of(tab) == 15
+}
+
+test "the end holds still while the last tooth moves into the empty beats" {
+  tab = open_tab("/")
+  choose_puzzle(tab, 2)
+  expect span_of(tab, tooth("A", "Big band")) == (19, 21) and last_beat_of(tab) == 23
+  drag_tooth(tab, tooth("A", "Big band"), 20)
+  expect span_of(tab, tooth("A", "Big band")) == (20, 22) and last_beat_of(tab) == 23
+  drag_tooth(tab, tooth("A", "Elephant"), 12)
+  expect tab.is_visible(role(:img, "3 of 3 stars")) and last_beat_of(tab) == 23
+  tab.reload()
+  expect tab.is_visible(role(:img, "3 of 3 stars")) and last_beat_of(tab) == 23
+}
+
+test "tangles that pauses push past the end are marked, and can be played, visited and undone" {
+  tab = open_tab("/")
+  choose_puzzle(tab, 5)
+  for (name, end) in [("Train", 33), ("Whale", 33), ("Train", 35), ("Whale", 35)] {
+    tab.press_in(css(tooth("B", name)), "shift+right")
+    expect last_beat_of(tab) == end
+  }
+
+  tab.reload()
+  expect spans_of(tab, "{lane("B")} .tangle").map(it => it.0).filter(it => it > 30) == [33, 34, 35]
+  tab.type("Beat", "33")
+  tab.click("Next tangle")
+  expect beat_of(tab) == 34 and commentary_of(tab) == "At B, the train and the whale are tangled."
+  tab.click("Play")
+  wait(2s)
+  expect beat_of(tab) == 35
+
+  drag_tooth(tab, tooth("B", "Whale"), 27)
+  drag_tooth(tab, tooth("B", "Train"), 28)
+  expect tickets_of(tab).is_empty() and last_beat_of(tab) == 33 and beat_of(tab) == 33
 }

@@ -20,7 +20,7 @@ test "only an answer at par is called the fewest, and each pause more costs a st
 
   // The ducks are past both crossings by then, and far ahead of the rest.
   for stars in [2, 1] {
-    tab.type("Beat", "30")
+    tab.type("Beat", "25")
     tab.click("Pause the ducks")
     expect tab.texts(css(".verdict p")) == ["It can be done with just 2."]
     expect tab.is_visible(role(:img, "{stars} of 3 stars"))
