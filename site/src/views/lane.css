@@ -109,6 +109,35 @@
 
 .upper .ghost-tooth { inset-block: 0 22%; }
 
+.comb .tooth.past-end { border-inline-width: 0; }
+
+/* These name the previewed teeth that are cut off at the timeline's end. */
+.overruns {
+  position: absolute;
+  z-index: 4;
+  inset: auto 0 0 auto;
+  display: flex;
+  gap: 2px;
+  pointer-events: none;
+}
+
+.upper .overruns { inset-block: 0 auto; }
+
+.overrun {
+  display: flex;
+  align-items: center;
+  gap: 2px;
+  padding-inline: 3px;
+  border: 1.5px solid var(--team);
+  border-radius: 5px;
+  background: var(--panel);
+  font-size: 11px;
+  line-height: 14px;
+  white-space: nowrap;
+}
+
+.overrun :global(svg) { height: 14px; }
+
 /* The red goes behind the portraits, so that it's plain who is tangled. */
 .mark {
   inset-block: 22%;

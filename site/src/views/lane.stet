@@ -2,6 +2,7 @@
 import browser
 import ../art/cast { crossing_letter, team_of }
 import ../rules/combs { Tooth, ToothId, comb_at, teeth_of }
+import ../rules/parade { Act }
 import ../rules/streets { Crossing, Spot }
 import ../rules/tangles { Tangle }
 import ../state/advice
@@ -13,6 +14,14 @@ import ./portrait { Portrait }
 
 // How much of the timeline's width some beats take up.
 pub fn percent_of(beats: Int) -> F64 { F64(beats) * 100.0 / F64(game.last_beat + 1) }
+
+// A preview doesn't stretch the timeline, since that would move it under the pointer. So what it
+// shows is cut off at the end.
+pub fn cut_off(beat: Int) -> Int { min(beat, game.last_beat + 1) }
+
+pub fn left_of(beat: Int) -> F64 { percent_of(cut_off(beat)) }
+
+pub fn width_of(from: Int, until: Int) -> F64 { percent_of(cut_off(until) - cut_off(from)) }
 
 pub view Lane(index: Int, crossing: Crossing) {
   <div class="lane" role="group" aria-label="Crossing {crossing_letter(index)}">
@@ -59,23 +68,39 @@ view Comb(crossing: Int, spot: Spot, is_upper: Bool) {
   until = teeth[teeth.size - 1].until
 
   <div class="comb team-{team_of(spot.parade).name}" class.upper={is_upper}>
-    <div
-      class="spine"
-      style.left="{percent_of(from)}%"
-      style.width="{percent_of(until - from)}%"
-    ></div>
+    <div class="spine" style.left="{left_of(from)}%" style.width="{width_of(from, until)}%"></div>
     for tooth in teeth key tooth.group {
       <MovableTooth id={ToothId { crossing, spot, group: tooth.group }} tooth={tooth}/>
     }
     // An outline shows where a tooth would go. In a drag, the tooth itself goes there too.
     for ghost in previewed if ghost != present[ghost.group] key ghost.group {
+      if ghost.from > game.last_beat { continue }
       <div
         class="ghost-tooth"
-        style.left="{percent_of(ghost.from)}%"
-        style.width="{percent_of(ghost.until - ghost.from)}%"
+        style.left="{left_of(ghost.from)}%"
+        style.width="{width_of(ghost.from, ghost.until)}%"
       ></div>
     }
+    <div class="overruns">
+      for tooth in previewed if tooth.until > game.last_beat + 1 key tooth.group {
+        <Overrun act={game.level.town.act_of(spot.parade, tooth.group)} tooth={tooth}/>
+      }
+    </div>
   </div>
+}
+
+// Says where a previewed tooth would go, when that's partly or wholly past the end.
+view Overrun(act: Act, tooth: Tooth) {
+  last = tooth.until - 1
+
+  <b
+    class="overrun"
+    role="img"
+    aria-label="{act.title} would be there from beat {tooth.from} to {last}"
+  >
+    <Portrait act={act}/>
+    if tooth.from == last { "{last} →" } else { "{tooth.from}–{last} →" }
+  </b>
 }
 
 fn key_of(id: ToothId) -> Text {
@@ -97,16 +122,17 @@ view MovableTooth(id: ToothId, tooth: Tooth) {
     data-tooth={key_of(id)}
     class="tooth"
     class.pointed={preview.is_pointed_at(id.spot.parade, id.group)}
+    class.past-end={tooth.from > game.last_beat}
     class.held={dragging.drag?.tooth == id}
     class.lit={advice.lit_tooth == id and dragging.drag is none}
     role="slider"
     tabindex="0"
     aria-label="{act.title}, from beat {tooth.from} to {tooth.until - 1}"
     aria-valuenow={tooth.from}
-    aria-valuemax={game.last_beat}
+    aria-valuemax={max(game.last_beat, tooth.from)}
     aria-keyshortcuts="Shift+ArrowRight Shift+ArrowLeft"
-    style.left="{percent_of(tooth.from)}%"
-    style.width="{percent_of(tooth.until - tooth.from)}%"
+    style.left="{left_of(tooth.from)}%"
+    style.width="{width_of(tooth.from, tooth.until)}%"
     on.keydown={commands.press_on_tooth(id, event)}
   >
     <Portrait act={act}/>

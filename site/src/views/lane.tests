@@ -117,11 +117,17 @@ test "at any zoom, letting go gives just what was previewed, and one Undo takes 
       pull_to(tab, arrival + beats)
       (spans, words) = (spans_of(tab, ".tooth, .flag"), commentary_of(tab))
       marks = spans_of(tab, ".mark:not(.going)").map(it => it.0).sorted()
+      (end, overruns) = (last_beat_of(tab), tab.texts(css(".overrun")))
       expect tab.stored(:local, "parades") == saved
 
       tab.pointer_up()
       plan = drag_by(level.town, plan, id, beats * parts_per_beat).stop.plan
-      expect spans_of(tab, ".tooth, .flag") == spans and tangled_beats(tab) == marks
+      expect tangled_beats(tab) == marks
+
+      // The preview is cut off at the old end, and its labels give the rest.
+      expect spans_of(tab, ".tooth, .flag").map(it => (min(it.0, end + 1), min(it.1, end))) == spans
+      expect overruns
+        == spans_of(tab, ".tooth").filter(it => it.1 > end).map(it => "{it.0}–{it.1} →")
       expect words.contains("with {tickets_of(tab).size} pauses and {verdict_of(tab)}.")
       tab.click("Undo")
       expect tickets_of(tab) == tickets
@@ -159,4 +165,39 @@ test "fully zoomed in, no cross hides a portrait or another cross" {
       expect not portraits.any(it => it.overlaps(cross))
     }
   }
+}
+
+test "pointing at a group leaves the end alone, and labels a tooth that would run past it" {
+  tab = open_tab("/")
+  choose_puzzle(tab, 12)
+  tab.hover("Pause the castle")
+  expect tab.count(css(".overrun")) == 0
+  tab.hover("Pause the dragon")
+  expect last_beat_of(tab) == 61 and span_of(tab, "{lane("C")} .ghost-tooth") == (54, 61)
+  expect labels_of(tab, ".overrun") == ["Dragon would be there from beat 54 to 62"]
+  tab.click("Pause the dragon")
+  tab.hover(css("h1"))
+  expect last_beat_of(tab) == 62 and span_of(tab, tooth("C", "Dragon")) == (54, 62)
+  expect tab.count(css(".overrun")) == 0
+}
+
+test "a drag that pushes teeth past the end stretches the timeline only on letting go" {
+  set_time_limit(120s)
+  tab = open_tab("/")
+  tab.resize(each(360, 1280), 800)
+  choose_puzzle(tab, 10)
+  hold_tooth(tab, tooth("A", "Flags"))
+  pull_to(tab, 85)
+  expect last_beat_of(tab) == 85 and not tab.overflows_horizontally(css("html"))
+  expect span_of(tab, tooth("A", "Flags")) == (78, 83)
+  expect span_of(tab, tooth("A", "Drummers")) == (84, 85)
+  expect tab.texts(css(".overrun")) == ["84–89 →", "90–95 →", "96–101 →"]
+
+  tab.pointer_up()
+  expect last_beat_of(tab) == 101 and tab.count(css(".overrun")) == 0
+  expect_lanes(tab, levels[9], List.filled_by(7, at => Pause {
+    parade: 0,
+    group: 3,
+    beat: 57 + 3 * at,
+  }))
 }

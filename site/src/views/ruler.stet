@@ -3,7 +3,7 @@ import ../art/cast { team_of }
 import ../state/dragging
 import ../state/game
 import ../state/viewport
-import ./lane { percent_of }
+import ./lane { cut_off, left_of, percent_of, width_of }
 import ./portrait { Portrait }
 
 const banner_width = 18
@@ -27,15 +27,16 @@ pub view Ruler() {
 view Flags() {
   plan = if dragging.drag is some(drag) { drag.landing.stop.plan } else { game.plan }
   pauses = plan.pauses.sorted_by(it => it.beat)
-  feet = pauses.map(it => (viewport.x_of(it.beat) + viewport.x_of(it.beat + 1)) / 2)
+  feet =
+    pauses.map(it => (viewport.x_of(cut_off(it.beat)) + viewport.x_of(cut_off(it.beat + 1))) / 2)
   banners = spread_out(feet, viewport.pan.track)
 
   for index, pause in pauses key pause {
     act = game.level.town.act_of(pause.parade, pause.group)
     <i
       class="flag team-{team_of(pause.parade).name}"
-      style.left="{percent_of(pause.beat)}%"
-      style.width="{percent_of(1)}%"
+      style.left="{left_of(pause.beat)}%"
+      style.width="{width_of(pause.beat, pause.beat + 1)}%"
     >
       <b
         class="banner"

@@ -1,5 +1,5 @@
 import test_tabs { css, open_tab }
-import ../helpers { choose_puzzle, hold_tooth, pull_to, spans_of, tooth }
+import ../helpers { choose_puzzle, hold_tooth, is_in_view, pull_to, spans_of, tooth }
 
 with test_tabs
 
@@ -22,4 +22,13 @@ test "a drag shows the flags that there would be" {
   hold_tooth(tab, tooth("A", "Cake"))
   pull_to(tab, 12)
   expect spans_of(tab, ".flag") == [(8, 8), (10, 10)]
+}
+
+test "a drag keeps the banners of pauses past the end on the ruler" {
+  tab = open_tab("/")
+  choose_puzzle(tab, 10)
+  hold_tooth(tab, tooth("B", "Drummers"))
+  pull_to(tab, 100)
+  expect tab.count(css(".banner")) == 7
+  for at in 1..=7 { expect is_in_view(tab, ".flag:nth-of-type({at}) .banner") }
 }
