@@ -97,3 +97,14 @@ test "a change that shrinks the timeline and clears the last tangle still plays 
   wait(700ms)
   expect last_beat_of(tab) == 33 and beat_of(tab) == 2 and tab.is_visible("Stop")
 }
+
+test "another tab's change that shrinks the timeline stops Play at the end" {
+  (first, second) = (open_tab("/"), open_tab("/"))
+  for _ in 0..3 { first.click("Pause the ducks") }
+  scrub(second, 15)
+  second.click("Play")
+  expect last_beat_of(second) == 16
+  first.click("Undo")
+  wait(2s)
+  expect last_beat_of(second) == 15 and beat_of(second) == 15 and second.is_visible("Play")
+}
