@@ -27,9 +27,9 @@ The page is written in Stet, whose pages are experimental. It has been tried onl
 
 - The timeline's end was to stay put whatever the pauses. But pauses can push a tooth past it, and
   even a tangle: in Three’s a Crowd, two pauses each for the train and the whale tangle them up to
-  beat 35, and the end is 33. SPEC.md has every tangle marked, so the timeline stretches for just those
-  pauses, as described below. Is that right? An end that never moves would have to leave room for
-  the whole allowance, which is the long timeline that was trimmed.
+  beat 35, and the end is 33. SPEC.md has every tangle marked, so the timeline stretches for just
+  those pauses, as described below. Is that right? An end that never moves would have to leave room
+  for the whole allowance, which is the long timeline that was trimmed.
 
 ## The rules
 
@@ -66,7 +66,8 @@ that these changes give. Where several give the same arrival, the fewest changes
 - Letting go makes just that change, as one step for Undo. Escape, an interrupted touch, or any
   other change of pauses or puzzle cancels it. A second finger is ignored.
 - A drag or a move by key stops Play, and leaves the playhead where it is.
-- One that clears the last tangle plays the show from the start, as any other change that does.
+- A drag or a move by key that clears the last tangle plays the show from the start, as does any
+  other change that clears it.
 - At a tooth's last stop, the words say why it goes no further. If pauses ahead make it late, they
   name the nearest group whose pauses do, which may not be the one just in front.
 - Where teeth overlap, the lane's upper half picks the upper one, and its lower half the lower.
@@ -115,6 +116,14 @@ These hold for any parades and any pauses, and not only for the twelve puzzles.
 - A tooth covers just the beats on which its group is on the crossing. Two teeth overlap on just
   the beats that are tangles.
 
+**The timeline's end**
+
+- With no pauses, it's two beats after the last beat on which anyone is on a crossing, or beat 2 if
+  nobody ever is. Pauses never bring it earlier.
+- Nobody is on a crossing after it, and no pause is after it.
+- If it's later than with no pauses, someone is on a crossing on that very beat, or has a pause
+  there. So it never stretches further than it must.
+
 **Moving a tooth**
 
 - A move changes only that group's pauses, within the allowance. Going later only adds pauses, and
@@ -143,9 +152,10 @@ These hold for any parades and any pauses, and not only for the twelve puzzles.
 - The rating is three stars for no tangles within par, two for one pause more, one for two more,
   and otherwise none.
 - Recording a result never lowers a puzzle's best, and leaves the other puzzles alone.
-- Of the saved pauses, only those for one of the puzzle's groups, on one of its parade's beats on
-  the timeline, get into the plan. One that fits is left out only if the plan is full, and a plan
-  whose pauses all fit comes back just as it was.
+- Of the saved pauses, only those for one of the puzzle's groups, on one of its parade's beats,
+  get into the plan. That beat can't be past the show's end, which leaves room for the whole
+  allowance. One that fits is left out only if the plan is full, and a plan whose pauses all fit
+  comes back just as it was.
 
 ## Where the proofs stop
 
@@ -167,6 +177,9 @@ at par, is checked at run time.
 - That letting go gives what was previewed, saves nothing until then, and is one step for Undo. A
   page test checks that on three puzzles at every zoom, and that the teeth and marks are then on the
   plain board's beats.
+- That the ruler, the playhead, Play and panning stop at the timeline's end, and that a preview is
+  cut off there and labeled. Page tests check after each event that the playhead is on the timeline.
+  That a hint's pause is on the timeline is tested on drawn plans.
 - That a route takes its corners in order, without doubling back.
 - All that's drawn. For all twelve puzzles, page tests compare the timeline's marks and teeth, and
   the map's groups and marks, with the plain board. They do so with no pauses and with one set that
@@ -184,7 +197,7 @@ at par, is checked at run time.
 
 | In site/src | What it has |
 |-|-|
-| rules/ | The rules, with no vars or views. Start at march.stet, march_laws.stet and show.stet. The puzzles are in levels.stet, and a tooth's moves in stops.stet. The solver's proof is in lag_laws.stet and solver_laws.stet, and the plain board in board.tests |
+| rules/ | The rules, with no vars or views. Start at march.stet, march_laws.stet and show.stet. The puzzles are in levels.stet, a tooth's moves in stops.stet, and the timeline's end in timeline.stet. The solver's proof is in lag_laws.stet and solver_laws.stet, and the plain board in board.tests |
 | state/ | The open puzzle, the playhead, the drag, the zoom, and what the player can do |
 | views/ | The map, the timeline and the panels, with their styles |
 | art/ | The drawings, the map's geometry and the music |
@@ -194,4 +207,4 @@ extra/zoomable, since the whole town has to be in sight while the timeline is dr
 roster has a large button for each group where the map is small. Nor does that suit the timeline,
 which zooms only sideways and keeps dragging for the teeth and the playhead, and its buttons can't
 say "Whole timeline". It leaves out extra/gestures, which takes a second finger for a pinch, and
-ten pixels of a drag for a tap. That's three beats on a phone.
+ten pixels of a drag for a tap. That's up to three beats on a phone.
