@@ -91,7 +91,8 @@ moving the playhead, brings the playhead into view.
 
 ## What's proved
 
-These hold for any parades and any pauses, and not only for the twelve puzzles.
+These hold for any parades and any pauses, and not only for the twelve puzzles. They're about what
+the game works out. That the page asks for the right thing, and draws the answer, is only tested.
 
 **Marching**
 
@@ -100,9 +101,8 @@ These hold for any parades and any pauses, and not only for the twelve puzzles.
 - A group moves only on its parade's beats, and then by one square.
 - One more pause changes nothing for other parades, for the groups ahead, or on earlier beats. It
   brings nobody forward, and costs nobody more than one square.
-- It takes away the step that its own group would have taken on that beat. Apart from that, a group
-  falls behind only on a beat when it's closed right up on the one ahead, and that one has been set
-  back. It makes no difference whether the group was closed up at some other time.
+- A pause takes away the step that its own group would have taken on that beat. Otherwise a group
+  loses a step to it only while it's right behind a group that the pause has delayed.
 - A pause on a group's next step is always a new one, and does cost it that step.
 
 **Tangles and teeth**
@@ -111,8 +111,7 @@ These hold for any parades and any pauses, and not only for the twelve puzzles.
   lines between them. Every square where routes meet is found as a crossing, including where a
   route crosses itself.
 - The list of tangles has every beat on which two groups share a crossing, once each and in order,
-  and nothing else. None can come after the end of the timeline, and two groups can't be on the
-  same square of a route without being in that list.
+  and nothing else. Two groups can't be on the same square of a route without being in that list.
 - A tooth covers just the beats on which its group is on the crossing. Two teeth overlap on just
   the beats that are tangles.
 
@@ -120,7 +119,7 @@ These hold for any parades and any pauses, and not only for the twelve puzzles.
 
 - With no pauses, it's two beats after the last beat on which anyone is on a crossing, or beat 2 if
   nobody ever is. Pauses never bring it earlier.
-- Nobody is on a crossing after it, and no pause is after it.
+- No tooth, tangle or pause is after it.
 - If it's later than with no pauses, someone is on a crossing on that very beat, or has a pause
   there. So it never stretches further than it must.
 
@@ -130,11 +129,14 @@ These hold for any parades and any pauses, and not only for the twelve puzzles.
   going earlier only takes them back.
 - It never moves a group ahead or another parade, and going later changes nothing before the
   tooth's old arrival.
-- The arrival that's given for a stop is the one that its pauses lead to.
-- Of the stops that are listed, the nearest is picked, and in a tie the one that's listed first.
-  That the list has the right stops, in order, is only tested.
-- The pan that's worked out to show a stretch of the timeline does show it, or its start if it's too
-  wide, and never goes past either end.
+- The tooth arrives on the beat that its stop says.
+- The search for the stop that's nearest to a point finds it. The rest of snapping is only tested:
+  which stops there are, where a drag aims and lands, and that a tie goes to fewer changes.
+
+**Panning**
+
+- Bringing some beats into view shows them all, or their start if they don't fit, and never pans
+  past either end.
 
 **The fewest pauses, and hints**
 
@@ -144,25 +146,25 @@ These hold for any parades and any pauses, and not only for the twelve puzzles.
   of a three-star answer that keeps all the player's own, and the player is told to take one back
   only if there's no such answer.
 
-**Plans, stars and saving**
+**Pauses, stars and saving**
 
-- A plan never has more pauses than it's allowed, or the same pause twice.
+- The player's *plan*, which is the pauses that they've given, never has more than it's allowed, or
+  the same pause twice.
 - A pause that's moved goes to the nearest of its parade's beats, in the direction asked, on which
   its group doesn't already pause. The move is refused only if the timeline has no such beat.
 - The rating is three stars for no tangles within par, two for one pause more, one for two more,
   and otherwise none.
 - Recording a result never lowers a puzzle's best, and leaves the other puzzles alone.
-- Of the saved pauses, only those for one of the puzzle's groups, on one of its parade's beats,
-  get into the plan. That beat can't be past the show's end, which leaves room for the whole
-  allowance. One that fits is left out only if the plan is full, and a plan whose pauses all fit
-  comes back just as it was.
+- A saved pause is loaded only if it *fits*: it's for one of the puzzle's groups, on one of its
+  parade's beats, and no later than a cutoff by which everyone has crossed, whatever the pauses.
+- One that fits is left out only if the plan is full, and a plan whose pauses all fit comes back just
+  as it was. That every pause the player can give does fit, and so outlasts a reload, is only tested.
 
 ## Where the proofs stop
 
-They're about the functions in site/src/rules. No proof says that the page passes those the right
-values, or draws what they return. Nor do they show that a call ends, or never panics: an index out
-of range, a show with more pauses than it has room for, or a hint for a puzzle that can't be cleared
-at par, is checked at run time.
+They're about the functions in site/src/rules, and don't show that a call ends, or never panics. An
+index out of range, a show with more pauses than it has room for, or a hint for a puzzle that can't
+be cleared at par, is checked at run time.
 
 ## What's only tested
 
@@ -172,14 +174,14 @@ at par, is checked at run time.
 - That hints take back as few pauses as they can, never ask for one of those again, and end in
   three stars.
 - That a hint prefers an arrival. A test follows the hints from no pauses in all twelve puzzles.
-- Which stops a tooth has. Drawn drags are compared with the plain board. The reason why a tooth
-  goes no further is tested on examples.
+- Which stops a tooth has, and which one a drag lands on. Random drags are compared with the plain
+  board. The reason why a tooth goes no further is tested on examples.
 - That letting go gives what was previewed, saves nothing until then, and is one step for Undo. A
   page test checks that on three puzzles at every zoom, and that the teeth and marks are then on the
   plain board's beats.
 - That the ruler, the playhead, Play and panning stop at the timeline's end, and that a preview is
   cut off there and labeled. Page tests check after each event that the playhead is on the timeline.
-  That a hint's pause is on the timeline is tested on drawn plans.
+  That a hint's pause is on the timeline is tested on random plans.
 - That a route takes its corners in order, without doubling back.
 - All that's drawn. For all twelve puzzles, page tests compare the timeline's marks and teeth, and
   the map's groups and marks, with the plain board. They do so with no pauses and with one set that
