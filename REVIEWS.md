@@ -47,3 +47,67 @@ The built page was driven in Chromium, in real time, and compared with a separat
   stars, and keeps the old text. That's in README.md's limits, and the owner has already settled it.
 
 Sound and other browsers weren't tried.
+
+## 2027-01-09, a second look, at e95c01e
+
+Three small bugs, none of which loses anything. The code hasn't changed, so the bug above still stands.
+
+### The bugs
+
+**1. After a key is pressed, the preview is of a different group from the one that's pointed at.**
+
+- Input: in Opening Day, by mouse, click the cake in the roster, and press Ctrl+Z and Home. Point at
+  the whale in the roster, press Right, and click without moving.
+- Right answer: the preview stays on the whale, with "1 pause and 2 tangles". README.md says that
+  pointing at a group first shows what clicking it would do.
+- What it did: on Right, the words became "Pausing the cake on beat 2 would hold up nobody else. That
+  makes 1 pause and no tangles", and the outline and the highlight went to the cake too. The click
+  then paused the whale, and gave 2 tangles.
+- It goes to whichever group was last clicked in the roster. Ctrl+Z does it too, and so does pointing
+  on the map. Moving the pointer within the group doesn't bring the right preview back.
+
+**2. With high contrast on, tangles aren't marked on a long timeline.**
+
+- Input: open Slow Waltz at 1024x800, with Chromium emulating `forced-colors: active`, as Windows's
+  contrast themes set it.
+- Right answer: ten marks. SPEC.md says that every beat on which two groups share a crossing is marked.
+- What it did: it said "10 tangles", but no mark could be seen in either lane. Tangled teeth only run
+  together into one outline. Where beats are wider, as after Zoom in, each mark is an empty ring,
+  which is otherwise the sign for a tangle that would go. The pan slider's thumb can't be seen either.
+
+**3. Clicking a second group in the roster turns the preview off.**
+
+- Input: in Opening Day, by mouse, click the whale in the roster, then the ducks, and stay on the ducks.
+- Right answer: "Pausing the ducks on beat 2 would hold up nobody else…". The ducks are pointed at, a
+  pause is left, and the click on the whale did go on to preview the whale's next pause.
+- What it did: it showed the puzzle's tip and no preview, until the pointer left and came back.
+
+### For the owner to decide
+
+1. **On a phone, scrolling the page from a lane's empty part moves the playhead and stops Play.** In
+   Slow Waltz at 360x740, a swipe straight up near lane A's right end scrolled the page and put the
+   playhead on 83. The roster is below the lanes, and the pause that it gives depends on the playhead.
+2. **A double click on Take back takes back two pauses,** since the next one slides under the pointer.
+3. **With two tabs on different puzzles, a reload can change puzzle.** It opens the one that was last
+   chosen in either tab. Both puzzles keep their pauses.
+
+### What was tried
+
+The built page was driven in Chromium, in real time, at what the first review didn't list.
+
+- Storage that's full, blocked, or cleared from another tab, and Back to a page that the browser had
+  kept while another tab changed it. Play goes on when saving fails. Full storage gets a notice, and
+  everything is saved by the next change once there's room.
+- Sound, by watching the notes that are started, and not by ear: Opening Day's whole show, muting, a
+  reload, and Escape or a drag as the first thing done.
+- The words and bubbles against a separate model, on 72 random plans over all twelve puzzles: 261
+  previews of who's held up, 261 groups' bubbles, and 96 reasons why a tooth goes no further. None
+  was wrong.
+- About 4,000 random steps that mix keys, buttons, dialogs and resizing with a held tooth or playhead,
+  by mouse and finger. There was no panic or stuck drag, and the 42 drags that were let go gave the
+  counts that they'd previewed.
+- A finger's tap on each group that starts on a phone's map, which picked the right one every time.
+- Turning a phone while zoomed or dragging, a right click during a drag, keys after the focused button
+  has gone, a double click on a puzzle's card, dark mode, and windows down to 320x568.
+
+Other browsers, a real phone and a screen reader weren't tried.
