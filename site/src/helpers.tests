@@ -1,6 +1,6 @@
 // Ways for the page's tests to read it.
 import test_tabs { BrowserTab, css, open_blank_tab, wait }
-import ./rules/board { play_out }
+import ./rules/board { Piece, play_out }
 import ./rules/level { Level }
 import ./rules/parade { Pause }
 
@@ -59,14 +59,18 @@ pub fn scatter_pauses(tab: BrowserTab, level: Level) -> List<Pause> {
     tab.type("Beat", "{now}")
     tab.click("Pause {parades[parade].groups[group].act.name_in_sentence()}")
 
-    pieces = play_out(parades, pauses, last_beat)
-      .map(board => board.filter(it => it.parade == parade and it.group == group))
-    beat = now + (pieces[now..].find_where(it => it != pieces[now]) else panic("no steps left"))
-    pauses.push(Pause { parade, group, beat })
+    beat = step_after(now, play_out(parades, pauses, last_beat), parade, group)
+    pauses.push(Pause { parade, group, beat: beat else panic("no steps left") })
   }
 
   tab.hover(css("h1"))
   pauses
+}
+
+// The first beat after `now` on which a group moves on the plain board.
+pub fn step_after(now: Int, boards: [List<Piece>], parade: Int, group: Int) -> Int? {
+  pieces = boards.map(board => board.filter(it => it.parade == parade and it.group == group))
+  now + try pieces[now..].find_where(it => it != pieces[now])
 }
 
 pub fn last_beat_of(tab: BrowserTab) -> Int {
