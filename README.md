@@ -51,6 +51,11 @@ ruler, scrubbing, Next beat, panning and Play all stop there, and Play then star
 - A preview never moves the end. A tooth that would run past it is cut off there, and a label gives
   the beats that it would cover.
 
+**Previews.** The group that's under the pointer is previewed, on the map or in the roster, and the
+preview is worked out afresh whenever the playhead or the pauses change. A group that Tab reaches is
+previewed in its place while it has the focus, until the pointer next moves over a group. Clicking a
+group whose preview is showing gives just that pause, and the counts that it promised.
+
 **Stops.** A tooth's *arrival* is its first beat. Its *stops* are its present arrival, and those
 that these changes give. Where several give the same arrival, the fewest changes are used.
 
@@ -179,6 +184,8 @@ be cleared at par, is checked at run time.
 - That letting go gives what was previewed, saves nothing until then, and is one step for Undo. A
   page test checks that on three puzzles at every zoom, and that the teeth and marks are then on the
   plain board's beats.
+- That the right group is previewed, and that a click on it keeps the promise. A page test mixes
+  pointing, clicks and keys at random on three puzzles, and compares the words with the plain board.
 - That the ruler, the playhead, Play and panning stop at the timeline's end, and that a preview is
   cut off there and labeled. Page tests check after each event that the playhead is on the timeline.
   That a hint's pause is on the timeline is tested on random plans.

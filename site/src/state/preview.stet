@@ -6,8 +6,13 @@ import ./controls
 import ./dragging
 import ./game
 
-// This is a parade's number and one of its groups'.
-var pointed: (Int, Int)? = none
+// Each of these is a parade's number and one of its groups'.
+var hovered: (Int, Int)? = none
+var focused: (Int, Int)? = none
+var tabbed_to: (Int, Int)? = none
+
+// A click gives a group the focus too, so the focus counts only where Tab put it.
+live pointed = if @focused is not none and @focused == @tabbed_to { @focused } else { @hovered }
 
 pub data Trial { pause: Pause, show: Show }
 
@@ -39,9 +44,35 @@ fn try_pointed() -> Trial? {
 
 pub fn is_pointed_at(parade: Int, group: Int) -> Bool { @pointed == some((parade, group)) }
 
-pub fn point_at(parade: Int, group: Int) {
+// This and the next two take a group's events. A finger can't point without pressing.
+pub fn enter(event: PointerEvent, parade: Int, group: Int) {
+  if event.touch { return }
   dragging.forget_refusal()
-  @pointed = (parade, group)
+  @hovered = (parade, group)
 }
 
-pub fn look_away() { @pointed = none }
+// A group can march in under a pointer that's at rest, so it takes a move to overrule Tab.
+pub fn move(event: PointerEvent, parade: Int, group: Int) {
+  if event.touch { return }
+  @hovered = (parade, group)
+  @tabbed_to = none
+}
+
+pub fn leave(event: PointerEvent) {
+  if not event.touch { @hovered = none }
+}
+
+pub fn note_focus(group: (Int, Int)?) { @focused = group }
+
+// A button hears the end of the Tab that reaches it. With Ctrl, that came from another browser tab.
+pub fn release_key(key: KeyEvent) {
+  if key.key != "Tab" or key.ctrl { return }
+  dragging.forget_refusal()
+  @tabbed_to = @focused
+}
+
+pub fn look_away() {
+  @hovered = none
+  @focused = none
+  @tabbed_to = none
+}

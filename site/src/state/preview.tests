@@ -62,6 +62,16 @@ test "clicking a second group previews its next pause at once" {
     == "Pausing the ducks on beat 2 would hold up nobody else. That makes 3 pauses and 2 tangles."
 }
 
+test "a finger neither starts a preview nor ends the mouse's" {
+  tab = open_tab("/")
+  tab.tap("Pause the ducks")
+  expect tab.count(css(".pointed")) == 0
+  tab.hover("Pause the whale")
+  tab.tap("Pause the ducks")
+  expect commentary_of(tab)
+    == "Pausing the whale on beat 2 would hold up nobody else. That makes 3 pauses and 2 tangles."
+}
+
 data Member { parade: Int, group: Int, act: Act }
 
 fn members_of(level: Level) -> List<Member> {

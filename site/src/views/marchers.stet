@@ -53,8 +53,9 @@ view Marcher(number: Int, index: Int, route: [Cell], act: Act) {
     class="marcher team-{team_of(number).name}"
     data-act={act.name}
     role="presentation"
-    on.pointerenter={if not event.touch { preview.point_at(number, index) }}
-    on.pointerleave={preview.look_away()}
+    on.pointerenter={preview.enter(event, number, index)}
+    on.pointermove={preview.move(event, number, index)}
+    on.pointerleave={preview.leave(event)}
     on.click={controls.mark_time(number, index)}
   >
     <Figures route={route} act={act} head={@head}/>

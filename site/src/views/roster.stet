@@ -26,11 +26,12 @@ pub view Roster() {
             aria-label="Pause {group.act.name_in_sentence()}"
             class.pointed={preview.is_pointed_at(number, index)}
             class.hinted={advice.suggests_pausing(number, index)}
-            on.pointerenter={if not event.touch { preview.point_at(number, index) }}
-            on.pointerleave={preview.look_away()}
-            // A button hears the end of the Tab that reaches it, but nothing from a finger.
-            on.keyup={preview.point_at(number, index)}
-            on.blur={preview.look_away()}
+            on.pointerenter={preview.enter(event, number, index)}
+            on.pointermove={preview.move(event, number, index)}
+            on.pointerleave={preview.leave(event)}
+            on.focus={preview.note_focus((number, index))}
+            on.blur={preview.note_focus(none)}
+            on.keyup={preview.release_key(event)}
             on.click={controls.mark_time(number, index)}
           >
             <Portrait act={group.act}/>
