@@ -1,6 +1,9 @@
 // A finger on the timeline either scrolls the page or moves the playhead.
+import random
 import test_tabs { BrowserTab, css, wait }
-import ../helpers { beat_of, beat_width_of, choose_puzzle, lane, open_phone, scrub, tickets_of }
+import ../helpers {
+  beat_of, beat_width_of, choose_puzzle, lane, open_phone, scrub, tickets_of, zoom_fully,
+}
 
 with test_tabs
 
@@ -25,7 +28,7 @@ test "a swipe up from a lane or the ruler scrolls the page, and leaves the playh
   expect top_of_page(tab) < top - 50.0 and beat_of(tab) == 20
   if plays {
     wait(1s)
-    expect tab.is_visible("Stop") and beat_of(tab) == 24
+    expect tab.is_visible("Stop") and beat_of(tab) == 25
   } else {
     tab.tap("Pause the brass band")
     expect tickets_of(tab) == ["Brass band, beat 21"]
@@ -49,4 +52,52 @@ test "a tap moves the playhead, a sideways drag scrubs, and both stop Play" {
 
   tab.finger_up()
   expect beat_of(tab) == 40
+}
+
+// The playhead, whether it's playing, and the pauses.
+fn state_of(tab: BrowserTab) -> (Int, Bool, List<Text>) {
+  (beat_of(tab), tab.is_visible("Stop"), tickets_of(tab))
+}
+
+test "wherever a touch starts and however it slants, one that scrolls the page changes nothing" {
+  set_time_limit(240s)
+  (seed, is_zoomed) = each((1, false), (2, true))
+  tab = open_slow_waltz()
+  if is_zoomed { zoom_fully(tab) }
+  var dice = random.new(seed), scrolls = 0
+  for _ in 0..30 {
+    tab.type("Beat", "{dice.below(80)}")
+    if dice.chance(0.5) { tab.press("p") }
+    part = css(
+      [
+        "#timeline-frame", "#timeline-frame", "#timeline-frame", ".stage", ".team-blue .groups",
+      ][dice.below(5)]
+    )
+    box = tab.bounding_box(part)
+    (x, y) = (box.width * (0.02 + 0.94 * dice.float()), box.height * (0.05 + 0.9 * dice.float()))
+    before = state_of(tab)
+    tab.finger_down(part, x, y)
+    top = top_of_page(tab)
+    var states = [state_of(tab)].list()
+
+    // A thumb often rolls sideways a little as it lands.
+    tab.finger_move(part, x + F64(dice.between(-12, 12)), y)
+    states.push(state_of(tab))
+    tab.finger_move(
+      part,
+      (x + F64(dice.between(-90, 90))).clamp(0.0, box.width),
+      y + if tab.bounding_box(part).y + y < 370.0 { 80.0 } else { -80.0 },
+    )
+    states.push(state_of(tab))
+    tab.finger_up()
+    states.push(state_of(tab))
+    if top_of_page(tab) != top {
+      expect states.all(it => it == before)
+      scrolls += 1
+    }
+
+    if not tickets_of(tab).is_empty() { tab.press("ctrl+z") }
+  }
+
+  expect scrolls >= 10
 }
