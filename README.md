@@ -79,6 +79,10 @@ that these changes give. Where several give the same arrival, the fewest changes
 - A press on a tooth that moves less than 3 pixels, or 5 by finger, is a tap. It only moves the
   playhead to the beat that was pressed.
 
+**Scrolling.** Scrolling the page never changes the pauses, the playhead or Play. So a finger or a
+pen on the ruler or a lane's empty parts moves the playhead only when it lifts from a tap, or once
+it has gone 16 pixels sideways, and further than up or down. A touch on a tooth never scrolls.
+
 **Hints.** Hint prefers a pause on an arrival. It then lights that tooth, brings it into view and
 names its crossing. A hint to pause a group shows only while a click on the group would give that
 very pause, and its tooth goes dark when it goes. Its words take the place of those about a group
@@ -189,6 +193,8 @@ be cleared at par, is checked at run time.
 - That the ruler, the playhead, Play and panning stop at the timeline's end, and that a preview is
   cut off there and labeled. Page tests check after each event that the playhead is on the timeline.
   That a hint's pause is on the timeline is tested on random plans.
+- That scrolling changes nothing. A page test swipes at random on a phone's timeline, map and
+  roster. No test uses a pen.
 - That a route takes its corners in order, without doubling back.
 - All that's drawn. For all twelve puzzles, page tests compare the timeline's marks and teeth, and
   the map's groups and marks, with the plain board. They do so with no pauses and with one set that

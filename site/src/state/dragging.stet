@@ -11,11 +11,19 @@ import ./viewport
 // parts of a beat, and is none while the press may still be a tap.
 data Grip { tooth: ToothId, pressed_at: F64, pressed_y: F64, distance: Int? = none }
 
+// A finger or a pen that has landed beside the teeth, and may yet scroll the page. `x` and `y` are
+// in the window, since Play goes on meanwhile and may pan the timeline.
+data Touch { pressed_at: F64, x: F64, y: F64 }
+
+// A browser has chosen whether to scroll by the time that a touch has gone this many pixels.
+const scroll_slop = 16.0
+
 pub data Drag { tooth: ToothId, landing: Landing }
 
 // Only this pointer is heard, so that a second finger doesn't fight it.
 pub var holder: Int? = none
 var grip: Grip? = none
+var undecided: Touch? = none
 
 // Why the last tooth that the player tried stayed where it was.
 pub var refusal: (ToothId, Obstacle)? = none
@@ -47,27 +55,35 @@ pub fn forget_refusal() { @refusal = none }
 // This and the next three take the track's events.
 pub fn press(event: PointerEvent, pressed: ToothId?) {
   if event.button != 0 or (@holder is some(other) and other != event.id) { return }
-  @holder = event.id
-  @grip = pressed.map(tooth => Grip {
-    tooth,
-    pressed_at: event.x / beat_width(event),
-    pressed_y: event.y,
-  })
-
+  let_go()
   forget_refusal()
-  if pressed is none { seek_to(event.x / beat_width(event)) } else { clock.stop() }
+  @holder = event.id
+  pressed_at = event.x / beat_width(event)
+  if pressed is some(tooth) {
+    @grip = Grip { tooth, pressed_at, pressed_y: event.y }
+    clock.stop()
+  } else if event.touch or event.pen {
+    @undecided = Touch { pressed_at, x: event.client_x, y: event.client_y }
+  } else {
+    seek_to(pressed_at)
+  }
 }
 
 pub fn move(event: PointerEvent) {
   if @holder != event.id { return }
+  if @undecided is some(touch) {
+    sideways = (event.client_x - touch.x).abs()
+    if sideways < scroll_slop or sideways <= (event.client_y - touch.y).abs() { return }
+    @undecided = none
+  }
+
   held = @grip else {
     seek_to(event.x / beat_width(event))
     return
   }
 
   pixels = event.x - held.pressed_at * beat_width(event)
-  wobble = if event.touch { 5.0 } else { 3.0 }
-  if held.distance is none and max(pixels.abs(), (event.y - held.pressed_y).abs()) < wobble {
+  if held.distance is none and max(pixels.abs(), (event.y - held.pressed_y).abs()) < wobble(event) {
     return
   }
 
@@ -86,6 +102,11 @@ pub fn lift(event: PointerEvent) {
     }
   } else if @grip is some(held) {
     seek_to(held.pressed_at)
+  } else if @undecided is some(touch) and (event.client_y - touch.y).abs() < scroll_slop {
+    // This was a tap, or a drag that was too short to follow.
+    pixels = event.client_x - touch.x
+    beats = if pixels.abs() < wobble(event) { 0.0 } else { pixels / beat_width(event) }
+    seek_to(touch.pressed_at + beats)
   }
 
   speaker.wake()  // No click follows a finger's drag.
@@ -103,6 +124,7 @@ pub fn cancel_drag() {
 pub fn let_go() {
   @holder = none
   @grip = none
+  @undecided = none
 }
 
 // Moves a tooth one stop, for the keyboard.
@@ -117,6 +139,9 @@ pub fn nudge(tooth: ToothId, direction: Direction) {
     @refusal = (tooth, obstacle_past(game.level.town, stops[0], tooth, direction))
   }
 }
+
+// A press that moves fewer pixels than this is a tap.
+fn wobble(event: PointerEvent) -> F64 { if event.touch { 5.0 } else { 3.0 } }
 
 fn beat_width(event: PointerEvent) -> F64 { event.width / F64(game.last_beat + 1) }
 

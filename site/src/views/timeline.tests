@@ -62,7 +62,8 @@ test "a drag that the browser cancels lets go of the playhead" {
 test "a second finger doesn't take the playhead from the one that's dragging it" {
   tab = open_tab("/")
   beat_width = tab.bounding_box(css(".track")).width / 16.0
-  tab.finger_down(css(".track"), 2.5 * beat_width, 50.0)
+  tab.finger_down(css(".track"), 1.5 * beat_width, 50.0)
+  tab.finger_move(css(".track"), 2.5 * beat_width, 50.0)
   tab.finger_down(css(".track"), 12.5 * beat_width, 50.0, finger: 2)
   expect beat_of(tab) == 2
   tab.finger_up(finger: 2)
@@ -76,21 +77,33 @@ test "the playhead follows one finger until that's lifted, whatever the others d
   beat_width = tab.bounding_box(css(".track")).width / 16.0
   var dice = random.new(each(1, 2))
   var down = Set<Int>(), leader: Int? = none, expected = 0
+
+  // The leader's beat, until it's known to be a tap or a drag.
+  var landed_on: Int? = none
   for _ in 0..40 {
     (finger, beat) = (1 + dice.below(3), dice.below(16))
     x = (F64(beat) + 0.5) * beat_width
     if down.add(finger) {
       tab.finger_down(css(".track"), x, 10.0, finger: finger)
-      if leader is none { leader = finger }
+      if leader is none {
+        leader = finger
+        landed_on = beat
+      }
     } else if dice.below(2) == 0 {
       tab.finger_move(css(".track"), x, 10.0, finger: finger)
+      if leader == finger and landed_on != beat {
+        expected = beat
+        landed_on = none
+      }
     } else {
       tab.finger_up(finger: finger)
       down.swap_remove(finger)
-      if leader == finger { leader = none }
+      if leader == finger {
+        expected = landed_on else expected
+        leader = none
+      }
     }
 
-    if leader == finger { expected = beat }
     expect beat_of(tab) == expected
   }
 }

@@ -54,6 +54,17 @@ test "a tap moves the playhead, a sideways drag scrubs, and both stop Play" {
   expect beat_of(tab) == 40
 }
 
+test "a tap that wobbles goes to the beat that was pressed, and a short drag to where it ends" {
+  tab = open_slow_waltz()
+  width = beat_width_of(tab)
+  for (beats, expected) in [(1.0, 80), (-3.0, 77)] {
+    tab.finger_down(css(".ruler"), 80.5 * width, 15.0)
+    tab.finger_move(css(".ruler"), (80.5 + beats) * width, 17.0)
+    tab.finger_up()
+    expect beat_of(tab) == expected
+  }
+}
+
 // The playhead, whether it's playing, and the pauses.
 fn state_of(tab: BrowserTab) -> (Int, Bool, List<Text>) {
   (beat_of(tab), tab.is_visible("Stop"), tickets_of(tab))
