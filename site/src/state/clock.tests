@@ -1,5 +1,7 @@
 import test_tabs { css, open_tab, role, wait }
-import ../helpers { beat_of, choose_puzzle, drag_tooth, last_beat_of, scrub, tickets_of, tooth }
+import ../helpers {
+  beat_of, choose_puzzle, drag_tooth, last_beat_of, scrub, tickets_of, tooth, verdict_of,
+}
 
 with test_tabs
 
@@ -63,6 +65,19 @@ test "a drag that clears the last tangle plays the show from the start to the en
   expect beat_of(tab) == 2
   wait(10s)
   expect beat_of(tab) == 15 and tab.is_visible("Play")
+}
+
+test "Undo and Redo play the show when they clear the last tangle, unless motion is reduced" {
+  tab = open_tab("/")
+  is_reduced = each(false, true)
+  tab.set_reduced_motion(is_reduced)
+  tab.click("Pause the cake")
+  for (tangling, clearing) in [("Undo", "Redo"), ("Clear all pauses", "Undo")] {
+    for button in [tangling, "Next tangle", clearing] { tab.click(button) }
+    expect verdict_of(tab) == "All clear!" and beat_of(tab) == if is_reduced { 8 } else { 0 }
+    wait(10s)
+    expect beat_of(tab) == if is_reduced { 8 } else { 15 }
+  }
 }
 
 test "when the timeline shrinks to the playhead or past it, the playhead stops at the end" {
