@@ -1,6 +1,7 @@
-import test_tabs { css, open_tab, role, wait }
+import random
+import test_tabs { BrowserTab, css, open_tab, role, wait }
 import ../helpers {
-  beat_of, choose_puzzle, drag_tooth, last_beat_of, scrub, tickets_of, tooth, verdict_of,
+  beat_of, choose_puzzle, drag_tooth, last_beat_of, scrub, span_of, tickets_of, tooth, verdict_of,
 }
 
 with test_tabs
@@ -78,6 +79,44 @@ test "Undo and Redo play the show when they clear the last tangle, unless motion
     wait(10s)
     expect beat_of(tab) == if is_reduced { 8 } else { 15 }
   }
+}
+
+type Change = click | drag | nudge | shift | take_back | clear | undo | redo
+
+fn make_change(tab: BrowserTab, change: Change, edit dice: random.Rng) {
+  title = if dice.chance(0.8) { "Cake" } else { "Whale" }
+  (picked, ticket) = (tooth("A", title), dice.choice(tickets_of(tab)))
+  match change {
+    :click => tab.press_in("Pause the {title.lower_ascii()}", "enter")
+    :drag => drag_tooth(tab, picked, span_of(tab, picked).0 + 2)
+    :nudge => tab.press_in(css(picked), if ticket is none { "shift+right" } else { "shift+left" })
+    :shift => {
+      button = "{if dice.chance(0.5) { "Earlier" } else { "Later" }}: {ticket else return}"
+      if tab.is_enabled(button) { tab.click(button) }
+    }
+    :take_back => tab.click("Take back: {ticket else return}")
+    :clear => if ticket is not none { tab.click("Clear all pauses") }
+    :undo => tab.press("ctrl+z")
+    :redo => tab.press("ctrl+shift+z")
+  }
+}
+
+test "the show plays after just those changes that clear the last tangle, whatever their kind" {
+  set_time_limit(240s)
+  tab = open_tab("/")
+  var dice = random.new(1), shows = 0
+  for _ in 0..30 {
+    for change in [Change.all[dice.below(Change.all.size)], :undo, :redo] {
+      tab.type("Beat", "3")
+      was_tangled = verdict_of(tab) != "All clear!"
+      make_change(tab, change, edit dice)
+      plays = was_tangled and verdict_of(tab) == "All clear!"
+      expect (beat_of(tab), tab.is_visible("Stop")) == if plays { (0, true) } else { (3, false) }
+      if plays { shows += 1 }
+    }
+  }
+
+  expect shows >= 8
 }
 
 test "when the timeline shrinks to the playhead or past it, the playhead stops at the end" {
