@@ -64,19 +64,17 @@ fn change_and_save(change: fn()) {
   @saved.read_again()  // This calls `catch_up` if there's anything new.
   if @plan != shown { return }
 
+  was_tangled = @stars == 0
   change()
   if @plan == shown { return }
+  if was_tangled and @stars > 0 { @triumphs += 1 }
   (name, pauses, won) = (@level.name, @plan.pauses, @stars)
   @saved.change(it => it.note(name, pauses, won))
 }
 
 // Each change is one step for Undo.
 fn change_plan(change: fn(edit Plan)) {
-  change_and_save(() => {
-    was_tangled = @stars == 0
-    @history.change(edit @plan, change)
-    if was_tangled and @stars > 0 { @triumphs += 1 }
-  })
+  change_and_save(() => @history.change(edit @plan, change))
 }
 
 pub fn add_pause(pause: Pause) {
