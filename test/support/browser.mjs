@@ -35,6 +35,12 @@ function connect(chromium) {
   });
 }
 
+async function openTab(send) {
+  const { targetId } = await send("Target.createTarget", { url: "about:blank" });
+  const { sessionId } = await send("Target.attachToTarget", { targetId, flatten: true });
+  return new Tab((method, params) => send(method, params, sessionId));
+}
+
 export async function withTab(work) {
   const server = createServer(serveFile).listen(process.env.PORT, "127.0.0.1");
   await once(server, "listening");
@@ -47,10 +53,8 @@ export async function withTab(work) {
   const exited = once(chromium, "exit");
   const send = connect(chromium);
   try {
-    const { targetId } = await send("Target.createTarget", { url: "about:blank" });
-    const { sessionId } = await send("Target.attachToTarget", { targetId, flatten: true });
-    const tab = new Tab((method, params) => send(method, params, sessionId));
-    await Promise.race([work(tab), exited.then(() => Promise.reject(Error("Chromium stopped")))]);
+    const stopped = exited.then(() => Promise.reject(Error("Chromium stopped")));
+    await Promise.race([openTab(send).then(work), stopped]);
   } finally {
     send("Browser.close");
     await exited;
@@ -111,8 +115,10 @@ class Tab {
   // How many of a box's pixels have a color in the first picture that's plainly unlike the others'.
   difference(names, box) {
     return this.run((names, { x, y, width, height }) => {
-      const edges = [x, y, width, height].map(Math.round);
-      const [first, ...others] = names.map(it => pictures[it].getImageData(...edges).data);
+      const [left, top, right, bottom] = [x, y, x + width, y + height].map(Math.round);
+      const [first, ...others] = names.map(
+        it => pictures[it].getImageData(left, top, right - left, bottom - top).data,
+      );
       let count = 0;
       for (let at = 0; at < first.length; at += 4) {
         const differs = other => [at, at + 1, at + 2].some(it => Math.abs(first[it] - other[it]) >= 100);
@@ -129,21 +135,28 @@ class Tab {
     ), selector);
   }
 
-  // Takes a picture with some classes of each match turned on or off, or else with the matches hidden.
-  async pictureWith(name, selector, classes) {
+  // Does some work while each match has some classes turned on or off.
+  async withClasses(selector, classes, work) {
     await this.run((selector, classes) => {
-      window.altered = [...document.querySelectorAll(selector)].map(it => [it, it.className]);
-      for (const [element] of altered) {
-        if (!classes) element.style.visibility = "hidden";
+      const matches = [...document.querySelectorAll(selector)];
+      (window.altered ??= []).push(matches.map(it => [it, it.className]));
+      for (const element of matches) {
         for (const name in classes) element.classList.toggle(name, classes[name]);
       }
     }, selector, classes);
-    await this.picture(name);
+    await work();
     await this.run(() => {
-      for (const [element, className] of altered) {
-        element.className = className;
-        element.style.visibility = "";
-      }
+      for (const [element, className] of altered.pop()) element.className = className;
     });
+  }
+
+  async pictureWithout(name, selector) {
+    const setVisibility = (selector, value) => {
+      for (const element of document.querySelectorAll(selector)) element.style.visibility = value;
+    };
+
+    await this.run(setVisibility, selector, "hidden");
+    await this.picture(name);
+    await this.run(setVisibility, selector, "");
   }
 }
