@@ -20,7 +20,7 @@ The page is written in Stet, whose pages are experimental. It has been tried onl
 
     stet run --watch                  # serves it at http://127.0.0.1:8080 (needs Node 22.15)
     stet prove --thorough
-    stet test --thorough --scripts    # most page tests need Chromium
+    stet test --thorough --scripts    # most page tests need Chromium, and so does the script
     stet release                      # writes the site to site/dist
 
 ## Questions for the owner
@@ -91,6 +91,10 @@ that's pointed at, but not a drag's.
 **Zoom.** Each puzzle opens whole, and three steps of zoom reach at least 32 pixels a beat. The
 slider under the lanes pans, as does scrolling sideways, and neither moves the playhead. Zooming, or
 moving the playhead, brings the playhead into view.
+
+**High contrast.** Every tangled beat has a mark that can be seen, at every zoom, with high contrast
+on or off. With it on, a tangle that stays is solid on red, one that would go is hollow, and one
+that would come is striped. A hint's lit tooth has a double ring.
 
 ## Limits
 
@@ -201,7 +205,11 @@ be cleared at par, is checked at run time.
   uses up the allowance, for which they read the map on every beat. The previews, the bubbles and
   the words are read back on a few puzzles. One test checks, at twelve widths, that a preview moves
   nothing. Others check that crosses cover no neighbor or portrait at full zoom, and no neighbor on
-  a phone's whole timeline, and that every puzzle fits 844x390. No test looks at colors.
+  a phone's whole timeline, and that every puzzle fits 844x390.
+- That the marks can be seen. test/contrast.mjs reads the screen's pixels, with Chromium's light and
+  dark forced colors. It checks Slow Waltz's marks in all three looks, the thumb and a lit tooth at
+  every zoom. It also checks every puzzle's first marks on a phone, with high contrast on and off.
+  Windows's own contrast themes haven't been tried.
 - All the controls. Page tests play all twelve puzzles to the end, and check after each event that
   every pause in the plan fits its puzzle.
 - Reading and writing the browser's storage, with one tab or two. Page tests check after each event

@@ -19,6 +19,10 @@
   --zebra: light-dark(#d9ccb0, #e4e1f0);
 }
 
+@media (forced-colors: active) {
+  :root { --ring: Highlight; }
+}
+
 .team-blue { --team: #3a78e0; }
 .team-gold { --team: #f0a30f; }
 .team-green { --team: #12a088; }

@@ -145,13 +145,13 @@
   box-shadow: inset 0 0 0 0.5px #ffffff80;
 }
 
-/* A cross on each beat goes in front of them, so that it's never hidden and needs no color. It
-   keeps within its beat, so where beats are narrow it thins to a stroke. */
+/* A cross on each beat goes in front of them and of any ring, so that it's never hidden and needs
+   no color. It keeps within its beat, so where beats are narrow it thins to a stroke. */
 .cross {
   --face: var(--tangle);
   --ink: #fff;
   position: absolute;
-  z-index: 2;
+  z-index: 5;
   inset: 0;
   width: min(100%, var(--cross-size));
   height: var(--cross-size);
@@ -201,4 +201,36 @@
   .tooth { border-inline-width: 0.5px; }
   .mark { box-shadow: none; }
   .lane { --cross-size: 14px; }
+}
+
+/* High contrast drops backgrounds and shadows, so these ask for the theme's own colors. A mark is
+   solid, hollow or striped, which shows however narrow it is. */
+@media (forced-colors: active) {
+  .spine { background: CanvasText; }
+
+  .tooth.pointed,
+  .tooth.held {
+    background: Highlight;
+  }
+
+  .tooth.lit::after { outline: 6px double var(--ring); }
+
+  .lane { --cross-size: 20px; }  /* A phone's smaller cross would be lost among the outlines. */
+  .mark { forced-color-adjust: none; }
+  .cross { --face: CanvasText; --ink: Canvas; }
+
+  .going,
+  .going .cross {
+    --ink: CanvasText;
+    background: Canvas;
+    box-shadow: inset 0 0 0 1px CanvasText;
+  }
+
+  .coming,
+  .coming .cross {
+    background: repeating-linear-gradient(CanvasText 0 2px, Canvas 0 4px);
+  }
+
+  .coming .cross { --ink: CanvasText; box-shadow: none; }
+  .coming .cross::after { background-color: Canvas; }
 }

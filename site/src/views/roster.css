@@ -61,3 +61,9 @@ button {
 button.pointed { background: color-mix(in oklab, var(--team) 45%, #fffcf4); }
 button:active { translate: 0 1px; }
 button :global(svg) { height: 34px; }
+
+@media (forced-colors: active) {
+  .metronome i { border: 1px solid; }
+  .metronome .lit { background: CanvasText; }
+  button.pointed { forced-color-adjust: none; background: Highlight; color: HighlightText; }
+}

@@ -40,3 +40,15 @@ span {
 @media (max-width: 680px) {
   span { font-size: 10px; }
 }
+
+/* The ticks and a flag's foot are backgrounds, which high contrast would drop. */
+@media (forced-colors: active) {
+  .ruler {
+    --edge: CanvasText;
+    --muted-foreground: CanvasText;
+    forced-color-adjust: none;
+  }
+
+  .flag { background-image: linear-gradient(CanvasText 0 0); }
+  .banner { border-color: CanvasText; background: Canvas; }
+}

@@ -109,3 +109,12 @@ input:focus-visible ~ .frame .playhead b {
     gap: 5px;
   }
 }
+
+@media (forced-colors: active) {
+  .letters .tangled,
+  .playhead b {
+    forced-color-adjust: none;
+    background: CanvasText;
+    color: Canvas;
+  }
+}

@@ -43,3 +43,13 @@ input::-moz-range-thumb {
   border-radius: 8px;
   background: var(--clear);
 }
+
+/* The thumb is a background and a shadow, which high contrast would drop. */
+@media (forced-colors: active) {
+  input {
+    --edge: CanvasText;
+    --input: CanvasText;
+    --clear: Highlight;
+    forced-color-adjust: none;
+  }
+}
