@@ -141,7 +141,9 @@ pub fn nudge(tooth: ToothId, direction: Direction) {
 }
 
 // A press that moves fewer pixels than this is a tap.
-fn wobble(event: PointerEvent) -> F64 { if event.touch { 5.0 } else { 3.0 } }
+fn wobble(event: PointerEvent) -> F64 {
+  if event.touch { 5.0 } else { 3.0 }
+}
 
 fn beat_width(event: PointerEvent) -> F64 { event.width / F64(game.last_beat + 1) }
 

@@ -73,9 +73,7 @@ fn change_and_save(change: fn()) {
 }
 
 // Each change is one step for Undo.
-fn change_plan(change: fn(edit Plan)) {
-  change_and_save(() => @history.change(edit @plan, change))
-}
+fn change_plan(change: fn(edit Plan)) { change_and_save(() => @history.change(edit @plan, change)) }
 
 pub fn add_pause(pause: Pause) {
   change_plan(it => { it.add(pause) })
