@@ -23,14 +23,6 @@ The page is written in Stet, whose pages are experimental. It has been tried onl
     stet test --thorough --scripts    # most page tests need Chromium, and so does the script
     stet release                      # writes the site to site/dist
 
-## Questions for the owner
-
-- The timeline's end was to stay put whatever the pauses. But pauses can push a tooth past it, and
-  even a tangle: in Three’s a Crowd, two pauses each for the train and the whale tangle them up to
-  beat 35, and the end is 33. SPEC.md has every tangle marked, so the timeline stretches for just
-  those pauses, as described below. Is that right? An end that never moves would have to leave room
-  for the whole allowance, which is the long timeline that was trimmed.
-
 ## The rules
 
 The town has one clock, which counts whole beats. A parade's own beats are every first, second,
@@ -44,12 +36,16 @@ march on, so that all the later tangles can be seen too.
 ruler, scrubbing, Next beat, panning and Play all stop there, and Play then starts again from 0.
 
 - The end moves only if a tooth, a tangle or a pause would be past it. The timeline then stretches
-  just far enough to hold them, and goes back when they do. A playhead that's left past the end goes
-  to the end, and Play stops.
-- A pause can't be given or moved past the end. One that's already there is kept, such as one that
-  was saved when the timeline was longer.
+  just far enough to hold them, even in a winning answer, and goes back when they do. A playhead
+  that's left past the end goes to the end, and Play stops.
+- A drag or a move by key may give pauses past the end. A click on a group, or moving a pause, may
+  not. One that's already there is kept, such as one that was saved when the timeline was longer.
 - A preview never moves the end. A tooth that would run past it is cut off there, and a label gives
   the beats that it would cover.
+
+**The show.** Any change that clears the last tangle plays the show from the start, including a
+drag, Undo and Redo. It doesn't start by itself on a device that's set to reduce motion, after a
+reload, on opening a cleared puzzle, or when another tab clears it.
 
 **Previews.** The group that's under the pointer is previewed, on the map or in the roster, and the
 preview is worked out afresh whenever the playhead or the pauses change. A group that Tab reaches is
@@ -70,9 +66,8 @@ that these changes give. Where several give the same arrival, the fewest changes
   come, and the words count the pauses and tangles. Nothing is saved, and no star is won.
 - Letting go makes just that change, as one step for Undo. Escape, an interrupted touch, or any
   other change of pauses or puzzle cancels it. A second finger is ignored.
-- A drag or a move by key stops Play, and leaves the playhead where it is.
-- A drag or a move by key that clears the last tangle plays the show from the start, as does any
-  other change that clears it.
+- A drag or a move by key stops Play, and leaves the playhead where it is, unless it starts the
+  show.
 - At a tooth's last stop, the words say why it goes no further. If pauses ahead make it late, they
   name the nearest group whose pauses do, which may not be the one just in front.
 - Where teeth overlap, the lane's upper half picks the upper one, and its lower half the lower.
@@ -101,6 +96,8 @@ that would come is striped. A hint's lit tooth has a double ring.
 - If any part of the saved progress can't be read, as after an edit by hand, the game starts afresh
   and says nothing. The old text is kept in the browser under `parades.unread`.
 - Undo is forgotten on a reload or a change of puzzle.
+- Each click on Take back takes back one pause, so a double click may take two.
+- A reload opens the puzzle that was last chosen in any tab.
 
 ## What's proved
 
@@ -199,6 +196,8 @@ be cleared at par, is checked at run time.
   That a hint's pause is on the timeline is tested on random plans.
 - That scrolling changes nothing. A page test swipes at random on a phone's timeline, map and
   roster. No test uses a pen.
+- When the show plays. A page test makes changes of every kind at random, and undoes and redoes
+  each.
 - That a route takes its corners in order, without doubling back.
 - All that's drawn. For all twelve puzzles, page tests compare the timeline's marks and teeth, and
   the map's groups and marks, with the plain board. They do so with no pauses and with one set that

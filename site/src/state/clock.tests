@@ -81,6 +81,20 @@ test "Undo and Redo play the show when they clear the last tangle, unless motion
   }
 }
 
+test "the show doesn't start when another tab clears it, on a reload, or on opening it again" {
+  (first, second) = (open_tab("/"), open_tab("/"))
+  first.click("Pause the cake")
+  for way in 0..3 {
+    if way == 1 { second.reload() }
+    if way == 2 {
+      for number in [2, 1] { choose_puzzle(second, number) }
+    }
+
+    wait(1s)
+    expect verdict_of(second) == "All clear!" and beat_of(second) == 0
+  }
+}
+
 type Change = click | drag | nudge | shift | take_back | clear | undo | redo
 
 fn make_change(tab: BrowserTab, change: Change, edit dice: random.Rng) {

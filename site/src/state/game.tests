@@ -41,6 +41,14 @@ test "a pause that's redone is saved" {
   expect tickets_of(tab) == ["Whale, beat 2"]
 }
 
+test "a reload opens the puzzle that was last chosen in any tab" {
+  (first, second) = (open_tab("/"), open_tab("/"))
+  choose_puzzle(first, 2)
+  choose_puzzle(second, 10)
+  first.reload()
+  expect first.texts(css(".current b")) == ["Slow Waltz"]
+}
+
 test "two tabs keep each other's stars" {
   (first, second) = (open_tab("/"), open_tab("/"))
   first.click("Pause the cake")

@@ -148,6 +148,19 @@ test "the end holds still while the last tooth moves into the empty beats" {
   expect tab.is_visible(role(:img, "3 of 3 stars")) and last_beat_of(tab) == 23
 }
 
+test "a drag or a move by key may give a pause past the end" {
+  tab = open_tab("/")
+  choose_puzzle(tab, 12)
+  dragon = tooth("C", "Dragon")
+  if each(false, true) {
+    drag_tooth(tab, dragon, 66)
+  } else {
+    for _ in 0..5 { tab.press_in(css(dragon), "shift+right") }
+  }
+
+  expect tickets_of(tab).last() == "Dragon, beat 63" and last_beat_of(tab) == 74
+}
+
 test "tangles that pauses push past the end are marked, and can be played, visited and undone" {
   tab = open_tab("/")
   choose_puzzle(tab, 5)
