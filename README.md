@@ -20,7 +20,7 @@ The page is written in Stet, whose pages are experimental. It has been tried onl
 
     stet run --watch                  # serves it at http://127.0.0.1:8080 (needs Node 22.15)
     stet prove --thorough
-    stet test --thorough --scripts    # most page tests need Chromium, and so does the script
+    stet test --thorough --scripts    # most page tests need Chromium, and so do the scripts
     stet release                      # writes the site to site/dist
 
 ## The rules
@@ -76,7 +76,8 @@ that these changes give. Where several give the same arrival, the fewest changes
 
 **Scrolling.** Scrolling the page never changes the pauses, the playhead or Play. So a finger or a
 pen on the ruler or a lane's empty parts moves the playhead only when it lifts from a tap, or once
-it has gone 16 pixels sideways, and further than up or down. A touch on a tooth never scrolls.
+it has gone 16 pixels sideways, and further than up or down. A finger that lands there to stop the
+page's glide is no tap. A touch on a tooth never scrolls, and always takes hold of the tooth.
 
 **Hints.** Hint prefers a pause on an arrival. It then lights that tooth, brings it into view and
 names its crossing. A hint to pause a group shows only while a click on the group would give that
@@ -95,6 +96,8 @@ that would come is striped. A hint's lit tooth has a double ring.
 
 - If any part of the saved progress can't be read, as after an edit by hand, the game starts afresh
   and says nothing. The old text is kept in the browser under `parades.unread`.
+- A swipe up or down that starts within a few pixels of a tooth does nothing, since the browser
+  won't scroll from there.
 - Undo is forgotten on a reload or a change of puzzle.
 - Each click on Take back takes back one pause, so a double click may take two.
 - A reload opens the puzzle that was last chosen in any tab.
@@ -195,7 +198,7 @@ be cleared at par, is checked at run time.
   cut off there and labeled. Page tests check after each event that the playhead is on the timeline.
   That a hint's pause is on the timeline is tested on random plans.
 - That scrolling changes nothing. A page test swipes at random on a phone's timeline, map and
-  roster. No test uses a pen.
+  roster, and test/gliding.mjs stops the page after a flick. No test uses a pen.
 - When the show plays. A page test makes changes of every kind at random, and undoes and redoes
   each.
 - That a route takes its corners in order, without doubling back.

@@ -13,7 +13,7 @@ data Grip { tooth: ToothId, pressed_at: F64, pressed_y: F64, distance: Int? = no
 
 // A finger or a pen that has landed beside the teeth, and may yet scroll the page. `x` and `y` are
 // in the window, since Play goes on meanwhile and may pan the timeline.
-data Touch { pressed_at: F64, x: F64, y: F64 }
+data Touch { pressed_at: F64, x: F64, y: F64, track_top: F64, stops_glide: Bool = false }
 
 // A browser has chosen whether to scroll by the time that a touch has gone this many pixels.
 const scroll_slop = 16.0
@@ -50,9 +50,22 @@ task forget_refusal_on_moving_on {
   forget_refusal()
 }
 
+// After a flick the page glides on. A finger that stops it is no tap, though the page may have
+// gone no further under it.
+task notice_stopped_glide {
+  loop {
+    await Window.wait_for(["scroll"])
+    before = copy @undecided
+    await Window.wait_for(["scrollend"])
+    if @undecided is some(touch) and before != touch {
+      @undecided = Touch { ..touch, stops_glide: true }
+    }
+  }
+}
+
 pub fn forget_refusal() { @refusal = none }
 
-// This and the next three take the track's events.
+// This, `move`, `lift` and `interrupt` take the track's events.
 pub fn press(event: PointerEvent, pressed: ToothId?) {
   if event.button != 0 or (@holder is some(other) and other != event.id) { return }
   let_go()
@@ -63,7 +76,12 @@ pub fn press(event: PointerEvent, pressed: ToothId?) {
     @grip = Grip { tooth, pressed_at, pressed_y: event.y }
     clock.stop()
   } else if event.touch or event.pen {
-    @undecided = Touch { pressed_at, x: event.client_x, y: event.client_y }
+    @undecided = Touch {
+      pressed_at,
+      x: event.client_x,
+      y: event.client_y,
+      track_top: track_top(event),
+    }
   } else {
     seek_to(pressed_at)
   }
@@ -102,15 +120,24 @@ pub fn lift(event: PointerEvent) {
     }
   } else if @grip is some(held) {
     seek_to(held.pressed_at)
-  } else if @undecided is some(touch) and (event.client_y - touch.y).abs() < scroll_slop {
-    // This was a tap, or a drag that was too short to follow.
-    pixels = event.client_x - touch.x
-    beats = if pixels.abs() < wobble(event) { 0.0 } else { pixels / beat_width(event) }
-    seek_to(touch.pressed_at + beats)
+  } else if @undecided is some(touch) {
+    finish_touch(touch, event)
   }
 
   speaker.wake()  // No click follows a finger's drag.
   let_go()
+}
+
+// A tap moves the playhead, as does a drag that was too short to follow.
+fn finish_touch(touch: Touch, event: PointerEvent) {
+  // A quick flick can be over before the browser has interrupted it.
+  is_flick = (event.client_y - touch.y).abs() >= scroll_slop
+  has_scrolled = (track_top(event) - touch.track_top).abs() >= 0.5
+  if is_flick or has_scrolled or touch.stops_glide { return }
+
+  pixels = event.client_x - touch.x
+  beats = if pixels.abs() < wobble(event) { 0.0 } else { pixels / beat_width(event) }
+  seek_to(touch.pressed_at + beats)
 }
 
 pub fn interrupt(event: PointerEvent) {
@@ -144,6 +171,8 @@ pub fn nudge(tooth: ToothId, direction: Direction) {
 fn wobble(event: PointerEvent) -> F64 {
   if event.touch { 5.0 } else { 3.0 }
 }
+
+fn track_top(event: PointerEvent) -> F64 { event.client_y - event.y }
 
 fn beat_width(event: PointerEvent) -> F64 { event.width / F64(game.last_beat + 1) }
 
