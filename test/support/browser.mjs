@@ -1,4 +1,4 @@
-// Opens the built site in Chromium, for what a page test can't do: force colors, and read pixels.
+// Opens the built site in Chromium, for what a page test can't do: force colors, read pixels, flick.
 import { spawn } from "node:child_process";
 import { once } from "node:events";
 import { mkdtempSync, readFileSync, rmSync } from "node:fs";
@@ -35,14 +35,14 @@ function connect(chromium) {
   });
 }
 
-async function openTab(send) {
+async function openTab(send, url) {
   const { targetId } = await send("Target.createTarget", { url: "about:blank" });
   const { sessionId } = await send("Target.attachToTarget", { targetId, flatten: true });
-  return new Tab((method, params) => send(method, params, sessionId));
+  return new Tab((method, params) => send(method, params, sessionId), url);
 }
 
 export async function withTab(work) {
-  const server = createServer(serveFile).listen(process.env.PORT, "127.0.0.1");
+  const server = createServer(serveFile).listen(0, "127.0.0.1");
   await once(server, "listening");
   const profile = mkdtempSync(join(tmpdir(), "parades-"));
   const flags = ["--headless", "--no-sandbox", "--remote-debugging-pipe", `--user-data-dir=${profile}`];
@@ -54,7 +54,8 @@ export async function withTab(work) {
   const send = connect(chromium);
   try {
     const stopped = exited.then(() => Promise.reject(Error("Chromium stopped")));
-    await Promise.race([openTab(send).then(work), stopped]);
+    const url = `http://127.0.0.1:${server.address().port}/`;
+    await Promise.race([openTab(send, url).then(work), stopped]);
   } finally {
     send("Browser.close");
     await exited;
@@ -64,7 +65,10 @@ export async function withTab(work) {
 }
 
 class Tab {
-  constructor(send) { this.send = send; }
+  constructor(send, url) {
+    this.send = send;
+    this.url = url;
+  }
 
   // Calls a function in the page.
   async run(code, ...args) {
@@ -80,7 +84,7 @@ class Tab {
     await this.send("Emulation.setEmulatedMedia", {
       features: [{ name: "forced-colors", value: forced }, { name: "prefers-color-scheme", value: scheme }],
     });
-    await this.send("Page.navigate", { url: `http://127.0.0.1:${process.env.PORT}/` });
+    await this.send("Page.navigate", { url: this.url });
     await this.click("[aria-label='Choose a puzzle']");
     await this.click(`.puzzle:nth-child(${puzzle})`);
   }
