@@ -77,3 +77,11 @@ test "the help opens and closes, and keeps its keys from the game" {
   tab.click("Got it")
   expect tab.count(role(:dialog)) == 0 and beat_of(tab) == 0
 }
+
+test "M turns the sound off, and then on again" {
+  tab = open_tab("/")
+  for is_on in ["false", "true"] {
+    tab.press("m")
+    expect tab.attribute("Sound", "aria-pressed") == is_on
+  }
+}

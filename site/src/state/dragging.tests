@@ -193,3 +193,19 @@ test "a second finger is ignored, and an interrupted touch cancels the drag" {
   expect tickets_of(tab).join("") == if is_interrupted { "" } else { "Ducks, beat 12" }
   expect beat_of(tab) == 0 and tab.count(css(".ghost-tooth")) == 0
 }
+
+test "scrubbing goes on through Escape and a change of pauses, until the button is released" {
+  tab = open_tab("/")
+  tab.click("Pause the ducks")
+  tab.point_at(css(".ruler"), 2.5 * beat_width_of(tab), 10.0)
+  tab.pointer_down()
+  tab.press("escape")
+  pull_to(tab, 6)
+  expect beat_of(tab) == 6 and tickets_of(tab) == ["Ducks, beat 1"]
+  tab.press("ctrl+z")
+  pull_to(tab, 9)
+  expect beat_of(tab) == 9 and tickets_of(tab).is_empty()
+  tab.pointer_up()
+  pull_to(tab, 12)
+  expect beat_of(tab) == 9
+}

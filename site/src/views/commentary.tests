@@ -115,3 +115,22 @@ test "a drag's longest words don't move the timeline under the pointer" {
     expect tab.bounding_box(css(".track")) == before
   }
 }
+
+test "the reason why a tooth stayed gives way to a preview or a hint, and doesn't come back" {
+  tab = open_tab("/")
+  tip = "The cake is about to meet the brass band. Drag its tooth to the right, into the gap."
+  reason = "The ducks can go no further. The group has no earlier pause of its own."
+  tab.press_in(css(tooth("A", "Ducks")), "shift+left")
+  expect commentary_of(tab) == reason
+  tab.hover("Pause the whale")
+  expect commentary_of(tab)
+    == "Pausing the whale on beat 2 would hold up nobody else. That makes 1 pause and 2 tangles."
+  tab.hover(css("h1"))
+  expect commentary_of(tab) == tip
+
+  tab.press_in(css(tooth("A", "Ducks")), "shift+left")
+  expect commentary_of(tab) == reason
+  tab.click("Hint")
+  expect commentary_of(tab)
+    == "Try pausing the cake on beat 8: move the lit tooth at A one stop right."
+}

@@ -1,4 +1,4 @@
-import test_tabs { css, open_tab }
+import test_tabs { BrowserTab, css, open_tab }
 import ../helpers { choose_puzzle, hold_tooth, is_in_view, pull_to, spans_of, tooth }
 
 with test_tabs
@@ -31,4 +31,21 @@ test "a drag keeps the banners of pauses past the end on the ruler" {
   pull_to(tab, 100)
   expect tab.count(css(".banner")) == 7
   for at in 1..=7 { expect is_in_view(tab, ".flag:nth-of-type({at}) .banner") }
+}
+
+fn expect_numbers(tab: BrowserTab, spacing: Int, last: Int) {
+  expect tab.texts(css(".ruler span")) == List.filled_by(last / spacing + 1, at => "{at * spacing}")
+}
+
+test "the ruler numbers every fifth beat, every tenth of a long timeline, and all at full zoom" {
+  tab = open_tab("/")
+  expect tab.texts(css(".ruler span")) == ["0", "5", "10", "15"]
+  choose_puzzle(tab, 3)
+  expect_numbers(tab, spacing: 5, last: 35)
+  choose_puzzle(tab, 10)
+  expect_numbers(tab, spacing: 10, last: 80)
+  for spacing in [5, 5, 1] {
+    tab.click("Zoom in")
+    expect_numbers(tab, spacing, last: 85)
+  }
 }

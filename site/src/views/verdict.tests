@@ -30,3 +30,18 @@ test "only an answer at par is called the fewest, and each pause more costs a st
   tab.click("Choose a puzzle")
   expect labels_of(tab, ".puzzle")[3] == "Second Thoughts, 3 of 3 stars"
 }
+
+test "after the last puzzle, Next opens the first that still has stars to win" {
+  set_time_limit(120s)
+  tab = open_tab("/")
+  tab.click("Pause the cake")
+  choose_puzzle(tab, 12)
+  for _ in 0..5 {
+    tab.click("Hint")
+    tab.click(css(".hinted"))
+  }
+
+  expect tab.is_visible(role(:img, "3 of 3 stars"))
+  tab.click("Next puzzle")
+  expect tab.texts(css(".current b")) == ["Market Day"]
+}
