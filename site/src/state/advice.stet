@@ -1,11 +1,11 @@
 // The hint that the player has asked for.
-import ../rules/combs { ToothId, tooth_moved_by }
+import ../rules/combs { tooth_moved_by }
 import ../rules/hints { Hint, hint_for }
 import ../rules/plan { Plan }
 import ./clock
 import ./controls
-import ./dragging
 import ./game
+import ./refusal
 import ./viewport
 
 data Advice { level_index: Int, plan: Plan, hint: Hint }
@@ -40,7 +40,7 @@ fn can_be_followed(offered: Hint) -> Bool {
 // The playhead goes to where picking the group gives the pause that's meant.
 pub fn ask() {
   found = hint_for(game.level, game.plan.pauses) else return
-  dragging.forget_refusal()
+  refusal.dismiss()
   @latest = Advice { level_index: game.level_index, plan: game.plan, hint: found }
   if found is :give(pause) { clock.seek(pause.beat - 1) }
 

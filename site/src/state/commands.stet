@@ -4,6 +4,7 @@ import ../rules/combs { ToothId }
 import ../rules/moves { Direction }
 import ./advice
 import ./clock
+import ./controls
 import ./dragging
 import ./game
 import ./speaker
@@ -64,7 +65,7 @@ pub fn set_help(is_shown: Bool) {
 
 pub fn press_on_tooth(tooth: ToothId, key: KeyEvent) {
   direction = @listener.press(key, tooth_commands) else return
-  dragging.nudge(tooth, direction)
+  controls.nudge(tooth, direction)
   speaker.wake()
 }
 

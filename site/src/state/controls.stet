@@ -1,11 +1,14 @@
 // What the player can do. These are what the buttons, the map and the keys call.
 import widgets/toasts
-import ../rules/moves { next_step }
+import ../rules/combs { ToothId }
+import ../rules/moves { Direction, next_step }
 import ../rules/parade { Pause }
+import ../rules/stops { obstacle_past, stops_toward }
 import ./clock
 import ./dragging
 import ./game
 import ./preview
+import ./refusal
 import ./viewport
 
 // The pause that picking a group would add now.
@@ -24,10 +27,23 @@ pub fn mark_time(parade: Int, group: Int) {
   }
 }
 
+// Moves a tooth one stop, for the keyboard.
+pub fn nudge(tooth: ToothId, direction: Direction) {
+  clock.stop()
+  stops = stops_toward(game.level.town, game.plan, tooth, direction)
+  if stops.get(1) is some(next) {
+    game.set_plan(next.plan)
+    moved = game.tooth(tooth)
+    viewport.bring_into_view(moved.from, moved.until)
+  } else {
+    refusal.show(tooth, obstacle_past(game.level.town, stops[0], tooth, direction))
+  }
+}
+
 pub fn open_puzzle(index: Int) {
   preview.look_away()
   dragging.let_go()
-  dragging.forget_refusal()
+  refusal.dismiss()
   clock.rewind()
   viewport.zoom_to(:whole, 0)
   game.open(index)

@@ -1,11 +1,10 @@
 // Moving things along the timeline. A pointer holds either the playhead or a tooth.
 import ../rules/combs { ToothId }
-import ../rules/moves { Direction }
-import ../rules/stops { Landing, Obstacle, drag_by, obstacle_past, parts_per_beat, stops_toward }
+import ../rules/stops { Landing, drag_by, parts_per_beat }
 import ./clock
 import ./game
+import ./refusal
 import ./speaker
-import ./viewport
 
 // `pressed_at` is in beats, so it holds if the timeline moves under the pointer. `distance` is in
 // parts of a beat, and is none while the press may still be a tap.
@@ -25,9 +24,6 @@ pub var holder: Int? = none
 var grip: Grip? = none
 var undecided: Touch? = none
 
-// Why the last tooth that the player tried stayed where it was.
-pub var refusal: (ToothId, Obstacle)? = none
-
 pub live drag = if @grip is some(grip) and grip.distance is some(distance) {
   some(Drag {
     tooth: grip.tooth,
@@ -44,12 +40,6 @@ task cancel_on_change {
   cancel_drag()
 }
 
-task forget_refusal_on_moving_on {
-  restart on game.plan, clock.beat
-
-  forget_refusal()
-}
-
 // After a flick the page glides on. A finger that stops it is no tap, though the page may have
 // gone no further under it.
 task notice_stopped_glide {
@@ -63,13 +53,11 @@ task notice_stopped_glide {
   }
 }
 
-pub fn forget_refusal() { @refusal = none }
-
 // This, `move`, `lift` and `interrupt` take the track's events.
 pub fn press(event: PointerEvent, pressed: ToothId?) {
   if event.button != 0 or (@holder is some(other) and other != event.id) { return }
   let_go()
-  forget_refusal()
+  refusal.dismiss()
   @holder = event.id
   pressed_at = event.x / beat_width(event)
   if pressed is some(tooth) {
@@ -116,7 +104,7 @@ pub fn lift(event: PointerEvent) {
     if landing.stop.plan != game.plan {
       game.set_plan(landing.stop.plan)
     } else if landing.obstacle is some(obstacle) {
-      @refusal = (tooth, obstacle)
+      refusal.show(tooth, obstacle)
     }
   } else if @grip is some(held) {
     seek_to(held.pressed_at)
@@ -152,19 +140,6 @@ pub fn let_go() {
   @holder = none
   @grip = none
   @undecided = none
-}
-
-// Moves a tooth one stop, for the keyboard.
-pub fn nudge(tooth: ToothId, direction: Direction) {
-  clock.stop()
-  stops = stops_toward(game.level.town, game.plan, tooth, direction)
-  if stops.get(1) is some(next) {
-    game.set_plan(next.plan)
-    moved = game.tooth(tooth)
-    viewport.bring_into_view(moved.from, moved.until)
-  } else {
-    @refusal = (tooth, obstacle_past(game.level.town, stops[0], tooth, direction))
-  }
 }
 
 // A press that moves fewer pixels than this is a tap.

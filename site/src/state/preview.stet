@@ -5,6 +5,7 @@ import ../rules/tangles { missing_from }
 import ./controls
 import ./dragging
 import ./game
+import ./refusal
 
 // Each of these is a parade's number and one of its groups'.
 var hovered: (Int, Int)? = none
@@ -47,7 +48,7 @@ pub fn is_pointed_at(parade: Int, group: Int) -> Bool { @pointed == some((parade
 // This and the next two take a group's events. A finger can't point without pressing.
 pub fn enter(event: PointerEvent, parade: Int, group: Int) {
   if event.touch { return }
-  dragging.forget_refusal()
+  refusal.dismiss()
   @hovered = (parade, group)
 }
 
@@ -67,7 +68,7 @@ pub fn note_focus(group: (Int, Int)?) { @focused = group }
 // A button hears the end of the Tab that reaches it. With Ctrl, that came from another browser tab.
 pub fn release_key(key: KeyEvent) {
   if key.key != "Tab" or key.ctrl { return }
-  dragging.forget_refusal()
+  refusal.dismiss()
   @tabbed_to = @focused
 }
 

@@ -10,6 +10,7 @@ import ../state/clock
 import ../state/dragging { Drag }
 import ../state/game
 import ../state/preview { Trial }
+import ../state/refusal { Refusal }
 
 pub view Commentary() {
   live tangles = game.show.tangles.filter(it => it.beat == clock.beat)
@@ -17,7 +18,7 @@ pub view Commentary() {
   <p class="commentary">
     if dragging.drag is some(drag) {
       {describe_drag(drag)}
-    } else if dragging.refusal is some((tooth, obstacle)) {
+    } else if refusal.shown is some(Refusal { tooth, obstacle }) {
       <b role="alert">"{subject(tooth)} can go no further. {describe_obstacle(tooth, obstacle)}"</b>
     } else if advice.hint is some(hint) {
       // This comes before the rest, since the player asked for it.
