@@ -59,7 +59,7 @@ pub var shows_help = false
 var listener = shortcuts.Listener()
 
 pub fn set_help(is_shown: Bool) {
-  dragging.let_go()  // The dialog would hide the preview, and take Escape.
+  dragging.cancel_gesture()  // The dialog would hide the preview, and take Escape.
   @shows_help = is_shown
 }
 

@@ -42,7 +42,7 @@ pub fn nudge(tooth: ToothId, direction: Direction) {
 
 pub fn open_puzzle(index: Int) {
   preview.look_away()
-  dragging.let_go()
+  dragging.cancel_gesture()
   refusal.dismiss()
   clock.rewind()
   viewport.zoom_to(:whole, 0)

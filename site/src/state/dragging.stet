@@ -1,4 +1,4 @@
-// Moving things along the timeline. A pointer holds either the playhead or a tooth.
+// What a pointer does on the timeline: it moves the playhead or a tooth, or scrolls the page.
 import ../rules/combs { ToothId }
 import ../rules/stops { Landing, drag_by, parts_per_beat }
 import ./clock
@@ -6,31 +6,93 @@ import ./game
 import ./refusal
 import ./speaker
 
-// `pressed_at` is in beats, so it holds if the timeline moves under the pointer. `distance` is in
-// parts of a beat, and is none while the press may still be a tap.
-data Grip { tooth: ToothId, pressed_at: F64, pressed_y: F64, distance: Int? = none }
+// What a pointer that's down can be doing. Lifting it ends any of these, as each one says.
+//
+// A gesture that's canceled ends with no further change. All four are canceled when the browser
+// interrupts the pointer, or when the help or a puzzle opens. The two that hold a tooth are also
+// canceled by Escape, and by any other change of the pauses.
+type Gesture =
+  // The playhead follows the pointer, and stays where it is on lifting. A mouse that's pressed
+  // beside the teeth begins here.
+  | scrubbing
+  // A finger or a pen has landed beside the teeth, and may yet scroll the page. Going sideways
+  // makes it `scrubbing`. Lifting moves the playhead, unless the page has scrolled.
+  | undecided(Touch)
+  // A tooth has been pressed. Going further than a wobble makes it `dragging`. Lifting is a tap,
+  // which moves the playhead.
+  | pressing(Grip)
+  // The tooth has been pulled by some parts of a beat, and is only previewed there. Lifting makes
+  // the change, or says why there's none.
+  | dragging(grip: Grip, distance: Int)
 
-// A finger or a pen that has landed beside the teeth, and may yet scroll the page. `x` and `y` are
-// in the window, since Play goes on meanwhile and may pan the timeline.
+// `pressed_at` is in beats, so it holds if the timeline moves under the pointer.
+data Grip { tooth: ToothId, pressed_at: F64, pressed_y: F64 }
+
+// `x` and `y` are in the window, since Play goes on meanwhile and may pan the timeline.
 data Touch { pressed_at: F64, x: F64, y: F64, track_top: F64, stops_glide: Bool = false }
 
-// A browser has chosen whether to scroll by the time that a touch has gone this many pixels.
-const scroll_slop = 16.0
+// Only this pointer is heard, so that a second finger doesn't fight it.
+data Hold { pointer: Int, gesture: Gesture }
+
+var hold: Hold? = none
+
+pub live is_pointer_down = @hold is not none
 
 pub data Drag { tooth: ToothId, landing: Landing }
 
-// Only this pointer is heard, so that a second finger doesn't fight it.
-pub var holder: Int? = none
-var grip: Grip? = none
-var undecided: Touch? = none
-
-pub live drag = if @grip is some(grip) and grip.distance is some(distance) {
-  some(Drag {
-    tooth: grip.tooth,
-    landing: drag_by(game.level.town, game.plan, grip.tooth, distance),
-  })
+pub live drag = if @hold?.gesture is some(:dragging(grip, distance)) {
+  some(Drag { tooth: grip.tooth, landing: landing_of(grip, distance) })
 } else {
   none
+}
+
+// This, `move`, `lift` and `interrupt` take the track's events.
+pub fn press(event: PointerEvent, pressed: ToothId?) {
+  if event.button != 0 or (@hold is some(other) and other.pointer != event.id) { return }
+  refusal.dismiss()
+  pressed_at = event.x / beat_width(event)
+  if pressed is some(tooth) {
+    clock.stop()
+    set_gesture(event, :pressing(Grip { tooth, pressed_at, pressed_y: event.y }))
+  } else if event.touch or event.pen {
+    touch = Touch { pressed_at, x: event.client_x, y: event.client_y, track_top: track_top(event) }
+    set_gesture(event, :undecided(touch))
+  } else {
+    scrub_to(event)
+  }
+}
+
+pub fn move(event: PointerEvent) {
+  gesture = gesture_of(event) else return
+  match gesture {
+    :scrubbing => scrub_to(event)
+    :undecided(touch) => if has_gone_sideways(touch, event) { scrub_to(event) }
+    :pressing(grip) => if is_past_wobble(grip, event) { pull(grip, event) }
+    :dragging(grip, _) => pull(grip, event)
+  }
+}
+
+pub fn lift(event: PointerEvent) {
+  gesture = gesture_of(event) else return
+  match gesture {
+    :scrubbing => {}
+    :undecided(touch) => finish_touch(touch, event)
+    :pressing(grip) => seek_to(grip.pressed_at)
+    :dragging(grip, distance) => land(grip.tooth, landing_of(grip, distance))
+  }
+
+  @hold = none
+  speaker.wake()  // No click follows a finger's drag.
+}
+
+pub fn interrupt(event: PointerEvent) {
+  if gesture_of(event) is not none { cancel_gesture() }
+}
+
+pub fn cancel_gesture() { @hold = none }
+
+pub fn cancel_drag() {
+  if @hold?.gesture is some(:pressing(_) | :dragging(_, _)) { cancel_gesture() }
 }
 
 // The change may come from a key, or from another tab.
@@ -45,75 +107,34 @@ task cancel_on_change {
 task notice_stopped_glide {
   loop {
     await Window.wait_for(["scroll"])
-    before = copy @undecided
+    before = copy @hold?.gesture
     await Window.wait_for(["scrollend"])
-    if @undecided is some(touch) and before != touch {
-      @undecided = Touch { ..touch, stops_glide: true }
+    if @hold is some(Hold { pointer, gesture: :undecided(touch) }) and before != @hold?.gesture {
+      @hold = Hold { pointer, gesture: :undecided(Touch { ..touch, stops_glide: true }) }
     }
   }
 }
 
-// This, `move`, `lift` and `interrupt` take the track's events.
-pub fn press(event: PointerEvent, pressed: ToothId?) {
-  if event.button != 0 or (@holder is some(other) and other != event.id) { return }
-  let_go()
-  refusal.dismiss()
-  @holder = event.id
-  pressed_at = event.x / beat_width(event)
-  if pressed is some(tooth) {
-    @grip = Grip { tooth, pressed_at, pressed_y: event.y }
-    clock.stop()
-  } else if event.touch or event.pen {
-    @undecided = Touch {
-      pressed_at,
-      x: event.client_x,
-      y: event.client_y,
-      track_top: track_top(event),
-    }
-  } else {
-    seek_to(pressed_at)
-  }
+// This is none unless the event is from the pointer that's heard.
+fn gesture_of(event: PointerEvent) -> Gesture? {
+  if @hold is some(hold) and hold.pointer == event.id { hold.gesture } else { none }
 }
 
-pub fn move(event: PointerEvent) {
-  if @holder != event.id { return }
-  if @undecided is some(touch) {
-    sideways = (event.client_x - touch.x).abs()
-    if sideways < scroll_slop or sideways <= (event.client_y - touch.y).abs() { return }
-    @undecided = none
-  }
-
-  held = @grip else {
-    seek_to(event.x / beat_width(event))
-    return
-  }
-
-  pixels = event.x - held.pressed_at * beat_width(event)
-  if held.distance is none and max(pixels.abs(), (event.y - held.pressed_y).abs()) < wobble(event) {
-    return
-  }
-
-  // Half a pixel is taken off, so that a pointer's rounding can't break a tie the wrong way.
-  parts = (pixels - pixels.clamp(-0.5, 0.5)) / beat_width(event) * F64(parts_per_beat)
-  @grip = Grip { ..held, distance: parts.round().to_int() else panic("the track has a width") }
+fn set_gesture(event: PointerEvent, gesture: Gesture) {
+  @hold = Hold { pointer: event.id, gesture }
 }
 
-pub fn lift(event: PointerEvent) {
-  if @holder != event.id { return }
-  if @drag is some(Drag { tooth, landing }) {
-    if landing.stop.plan != game.plan {
-      game.set_plan(landing.stop.plan)
-    } else if landing.obstacle is some(obstacle) {
-      refusal.show(tooth, obstacle)
-    }
-  } else if @grip is some(held) {
-    seek_to(held.pressed_at)
-  } else if @undecided is some(touch) {
-    finish_touch(touch, event)
-  }
+fn scrub_to(event: PointerEvent) {
+  set_gesture(event, :scrubbing)
+  seek_to(event.x / beat_width(event))
+}
 
-  speaker.wake()  // No click follows a finger's drag.
-  let_go()
+// A browser has chosen whether to scroll by the time that a touch has gone this many pixels.
+const scroll_slop = 16.0
+
+fn has_gone_sideways(touch: Touch, event: PointerEvent) -> Bool {
+  sideways = (event.client_x - touch.x).abs()
+  sideways >= scroll_slop and sideways > (event.client_y - touch.y).abs()
 }
 
 // A tap moves the playhead, as does a drag that was too short to follow.
@@ -128,18 +149,33 @@ fn finish_touch(touch: Touch, event: PointerEvent) {
   seek_to(touch.pressed_at + beats)
 }
 
-pub fn interrupt(event: PointerEvent) {
-  if @holder == event.id { let_go() }
+fn is_past_wobble(grip: Grip, event: PointerEvent) -> Bool {
+  max(pixels_pulled(grip, event).abs(), (event.y - grip.pressed_y).abs()) >= wobble(event)
 }
 
-pub fn cancel_drag() {
-  if @grip is not none { let_go() }
+fn pixels_pulled(grip: Grip, event: PointerEvent) -> F64 {
+  event.x - grip.pressed_at * beat_width(event)
 }
 
-pub fn let_go() {
-  @holder = none
-  @grip = none
-  @undecided = none
+fn pull(grip: Grip, event: PointerEvent) {
+  pixels = pixels_pulled(grip, event)
+
+  // Half a pixel is taken off, so that a pointer's rounding can't break a tie the wrong way.
+  parts = (pixels - pixels.clamp(-0.5, 0.5)) / beat_width(event) * F64(parts_per_beat)
+  distance = parts.round().to_int() else panic("the track has a width")
+  set_gesture(event, :dragging(grip, distance))
+}
+
+fn landing_of(grip: Grip, distance: Int) -> Landing {
+  drag_by(game.level.town, game.plan, grip.tooth, distance)
+}
+
+fn land(tooth: ToothId, landing: Landing) {
+  if landing.stop.plan != game.plan {
+    game.set_plan(landing.stop.plan)
+  } else if landing.obstacle is some(obstacle) {
+    refusal.show(tooth, obstacle)
+  }
 }
 
 // A press that moves fewer pixels than this is a tap.

@@ -6,7 +6,7 @@ import ../state/dragging
 import ../state/viewport
 
 pub view ZoomBar() {
-  <div class="zoom-bar" class.ignored={dragging.holder is not none}>
+  <div class="zoom-bar" class.ignored={dragging.is_pointer_down}>
     <input
       type="range"
       aria-label="Pan the timeline"
