@@ -20,7 +20,7 @@ pub fn comb_at(town: Town, show: Show, spot: Spot) -> List<Tooth> {
   claim every group, tooth in result {
     length = town.parades[spot.parade].groups[group].act.length
     tooth.group == group
-      and 0 <= tooth.from <= tooth.until <= show.last_beat + 1
+      and 0 <= tooth.from <= tooth.until <= show.horizon + 1
       and every beat, head in show.tracks[spot.parade][group] {
         (tooth.from <= beat < tooth.until) == (head - length < spot.position <= head)
       }
@@ -65,12 +65,12 @@ pub fn teeth_of(town: Town) -> List<ToothId> {
 pub spec fn is_arrival(
   town: Town,
   pauses: [Pause],
-  last_beat: Int,
+  horizon: Int,
   tooth: ToothId,
   arrival: Int,
 ) -> Bool {
   parade = town.parades.get(tooth.spot.parade) else return false
-  0 <= arrival <= last_beat + 1 and every beat in 0..=last_beat {
+  0 <= arrival <= horizon + 1 and every beat in 0..=horizon {
     (beat < arrival)
       == (head_at(parade, tooth.spot.parade, pauses, tooth.group, beat) < tooth.spot.position)
   }
@@ -78,10 +78,10 @@ pub spec fn is_arrival(
 
 // Gives a tooth's first beat, without working out the whole show.
 pub fn arrival_of(town: Town, pauses: [Pause], most_pauses: Size, tooth: ToothId) -> Int {
-  claim is_arrival(town, pauses, town.last_beat(most_pauses), tooth, result)
+  claim is_arrival(town, pauses, town.horizon(most_pauses), tooth, result)
 
   number = tooth.spot.parade
-  tracks = march(town.parades[number], number, pauses, town.last_beat(most_pauses))
+  tracks = march(town.parades[number], number, pauses, town.horizon(most_pauses))
   beats_short_of(tracks[tooth.group], tooth.spot.position)
 }
 

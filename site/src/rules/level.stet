@@ -34,39 +34,39 @@ pub fn Level.stars(self, pauses: Size, tangled_beats: Size) -> Stars {
 }
 
 // Whether a pause is for one of the puzzle's groups, on one of its parade's beats in the show.
-pub spec fn fits(town: Town, last_beat: Int, pause: Pause) -> Bool {
+pub spec fn fits(town: Town, horizon: Int, pause: Pause) -> Bool {
   parade = town.parades.get(pause.parade) else return false
   0 <= pause.group < parade.groups.size
-    and 1 <= pause.beat <= last_beat
+    and 1 <= pause.beat <= horizon
     and pause.beat % parade.tempo == 0
 }
 
 // Makes a plan of saved pauses. They could have been saved by another version, or by hand, so any
 // that don't fit this puzzle's show are left out. The timeline stretches to the rest.
 pub fn Level.plan_of(self, pauses: [Pause]) -> Plan {
-  spec end = @town.last_beat(@allowance())
+  spec town_horizon = @town.horizon(@allowance())
   claim result.allowance == @allowance()
 
   // Nothing is made up, and nothing that doesn't fit gets in.
-  claim every pause in result.pauses { pauses.has(pause) and fits(@town, end, pause) }
+  claim every pause in result.pauses { pauses.has(pause) and fits(@town, town_horizon, pause) }
 
   // A pause that fits is left out only for want of room.
   claim every pause in pauses {
-    result.pauses.has(pause) or not fits(@town, end, pause) or result.pauses.size == @par + 2
+    result.pauses.has(pause) or not fits(@town, town_horizon, pause) or result.pauses.size == @par + 2
   }
 
   // A plan of pauses that fit comes back just as it was saved.
   spec is_plan = pauses.size <= @par + 2
-    and every at, pause in pauses { fits(@town, end, pause) and not pauses[..at].has(pause) }
+    and every at, pause in pauses { fits(@town, town_horizon, pause) and not pauses[..at].has(pause) }
   claim if is_plan { result.pauses == pauses }
 
-  last_beat = @town.last_beat(@allowance())
+  horizon = @town.horizon(@allowance())
   var plan = Plan(@allowance())
   for at, pause in pauses {
     invariant if is_plan { plan.pauses == pauses[..at] }
 
     parade = @town.parades.get(pause.parade) else continue
-    is_in_show = parade.steps_on(pause.beat) and pause.beat <= last_beat
+    is_in_show = parade.steps_on(pause.beat) and pause.beat <= horizon
     if is_in_show and 0 <= pause.group < parade.groups.size { plan.add(pause) }
   }
 

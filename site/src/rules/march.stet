@@ -27,22 +27,22 @@ pub spec fn is_track(
   every beat, head in track { head == head_at(parade, number, pauses, group, beat) }
 }
 
-// Gives each group's track, which is the position of its head on each beat up to `last_beat`.
-pub fn march(parade: Parade, number: Int, pauses: [Pause], last_beat: Size) -> List<List<Int>> {
+// Gives each group's track, which is the position of its head on each beat up to `horizon`.
+pub fn march(parade: Parade, number: Int, pauses: [Pause], horizon: Size) -> List<List<Int>> {
   claim result.size == parade.groups.size
   claim every group, track in result {
-    track.size == last_beat + 1 and is_track(track, parade, number, pauses, group)
+    track.size == horizon + 1 and is_track(track, parade, number, pauses, group)
   }
 
   var tracks = List<List<Int>>()
   for group in 0..parade.groups.size {
     invariant every ahead, done in tracks {
-      done.size == last_beat + 1 and is_track(done, parade, number, pauses, ahead)
+      done.size == horizon + 1 and is_track(done, parade, number, pauses, ahead)
     }
 
     var head = parade.groups[group].start
     var track: List<Int> = [head]
-    for beat in 1..=last_beat {
+    for beat in 1..=horizon {
       invariant track.size == beat and head == track[beat - 1]
       invariant is_track(track, parade, number, pauses, group)
 

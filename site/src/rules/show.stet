@@ -4,16 +4,16 @@ import ./parade { Pause }
 import ./tangles { Tangle, are_in_order, are_tracks, find_tangles, is_tangle }
 import ./town { Town, empties, is_empty_after }
 
-// `tracks[parade][group][beat]` is the position of a group's head.
+// `tracks[parade][group][beat]` is the position of a group's head, on each beat up to `horizon`.
 pub type Show {
-  pub readonly last_beat: Size,
+  pub readonly horizon: Size,
   pub readonly tracks: List<List<List<Int>>>,
   pub readonly tangles: List<Tangle>,
 }
   claim are_in_order(@tangles)
-  claim every tangle in @tangles { 0 <= tangle.beat <= @last_beat }
+  claim every tangle in @tangles { 0 <= tangle.beat <= @horizon }
   claim every of_parade in @tracks {
-    every track in of_parade { track.size == @last_beat + 1 and never_goes_back(track) }
+    every track in of_parade { track.size == @horizon + 1 and never_goes_back(track) }
   }
 
 pub spec fn never_goes_back(track: [Int]) -> Bool {
@@ -24,14 +24,14 @@ pub spec fn never_goes_back(track: [Int]) -> Bool {
 // compared beat by beat.
 pub fn Show.new(town: Town, pauses: [Pause], most_pauses: Size) -> Show {
   require pauses.size <= most_pauses
-  claim result.last_beat == town.last_beat(most_pauses)
+  claim result.horizon == town.horizon(most_pauses)
   claim result.tracks.size == town.parades.size
-    and are_tracks(result.tracks, town, pauses, result.last_beat)
+    and are_tracks(result.tracks, town, pauses, result.horizon)
 
   // Nobody is on a crossing once the show is over.
   claim every crossing in town.crossings {
-    is_empty_after(town, pauses, crossing.first, result.last_beat)
-      and is_empty_after(town, pauses, crossing.second, result.last_beat)
+    is_empty_after(town, pauses, crossing.first, result.horizon)
+      and is_empty_after(town, pauses, crossing.second, result.horizon)
   }
 
   // This covers every beat, and not just those in the show.
@@ -39,20 +39,20 @@ pub fn Show.new(town: Town, pauses: [Pause], most_pauses: Size) -> Show {
     result.tangles.has(tangle) == is_tangle(town, pauses, tangle)
   }
 
-  last_beat = town.last_beat(most_pauses)
+  horizon = town.horizon(most_pauses)
   var tracks = List<List<List<Int>>>()
-  for number, parade in town.parades { tracks.push(march(parade, number, pauses, last_beat)) }
+  for number, parade in town.parades { tracks.push(march(parade, number, pauses, horizon)) }
 
-  tangles = find_tangles(town, pauses, tracks, last_beat)
+  tangles = find_tangles(town, pauses, tracks, horizon)
 
   // The show leaves room for every pause, at both sides of each crossing.
   prove every crossing in town.crossings {
-    is_empty_after(town, pauses, crossing.first, last_beat)
-      and is_empty_after(town, pauses, crossing.second, last_beat)
+    is_empty_after(town, pauses, crossing.first, horizon)
+      and is_empty_after(town, pauses, crossing.second, horizon)
   } by {
-    empties(town, pauses, crossing.first, most_pauses, last_beat)
-    empties(town, pauses, crossing.second, most_pauses, last_beat)
+    empties(town, pauses, crossing.first, most_pauses, horizon)
+    empties(town, pauses, crossing.second, most_pauses, horizon)
   }
 
-  Show { last_beat, tracks, tangles }
+  Show { horizon, tracks, tangles }
 }

@@ -22,8 +22,8 @@ test "a group that pauses on the crossing goes on blocking it" {
 
 test "the show lasts until the last tail is clear, even with every pause used" {
   // The cake needs 7 steps of 1 beat, and the whale needs 2 steps of 2 beats.
-  expect Show(crossroads(), [], 0).last_beat == 7
-  expect Show(crossroads(), [], 5).last_beat == 14
+  expect Show(crossroads(), [], 0).horizon == 7
+  expect Show(crossroads(), [], 5).horizon == 14
 }
 
 test "the tangles are those of a plain model" (
@@ -35,7 +35,7 @@ test "the tangles are those of a plain model" (
   town = town_of(first, second, third)
   pauses = pauses_of(town, picks, 24)
   show = Show(town, pauses, pauses.size)
-  clashes = clashes_in(play_out(town.parades, pauses, show.last_beat + 20))
+  clashes = clashes_in(play_out(town.parades, pauses, show.horizon + 20))
   expect show.tangles.map(
     it => (it.beat, cell_at(town.parades, town.crossings[it.crossing].first), it.first, it.second)
   ) == clashes.map(it => (it.beat, it.cell, it.first.group, it.second.group))

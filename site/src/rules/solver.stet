@@ -35,8 +35,8 @@ pub fn solve(town: Town, kept: [Pause], limit: Size) -> List<Pause>? {
   ways[no_lags(town)] = []
   proof search_starts(town, kept, limit, ways)
 
-  last_beat = town.last_beat(kept.size + limit)
-  for beat in 0..last_beat + 1 {
+  horizon = town.horizon(kept.size + limit)
+  for beat in 0..horizon + 1 {
     invariant is_on_track(town, kept, limit, ways, first_turn(town, beat, 0))
 
     for number, parade in town.parades {
@@ -70,7 +70,7 @@ pub fn solve(town: Town, kept: [Pause], limit: Size) -> List<Pause>? {
     proof search_passes_beat(town, kept, limit, unsifted, beat, ways)
   }
 
-  proof search_ends(town, kept, limit, ways, last_beat)
+  proof search_ends(town, kept, limit, ways, horizon)
   ways.values().min_by(added => added.size)
 }
 

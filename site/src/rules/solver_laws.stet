@@ -242,13 +242,13 @@ pub proof fn search_passes_beat(
   }
 }
 
-// Nobody reaches a crossing after the last beat, so every way that's left by then is an answer.
-pub proof fn search_ends(town: Town, kept: [Pause], limit: Size, ways: Ways, last_beat: Size) {
-  spec turn = first_turn(town, last_beat + 1, 0)
+// Nobody reaches a crossing after the horizon, so every way that's left by then is an answer.
+pub proof fn search_ends(town: Town, kept: [Pause], limit: Size, ways: Ways, horizon: Size) {
+  spec turn = first_turn(town, horizon + 1, 0)
 
   require is_on_track(town, kept, limit, ways, turn)
   require every crossing in town.crossings {
-    is_clear_by(town, crossing.first, kept.size + limit, last_beat)
+    is_clear_by(town, crossing.first, kept.size + limit, horizon)
   }
 
   claim every _, added in ways {
@@ -265,7 +265,7 @@ pub proof fn search_ends(town: Town, kept: [Pause], limit: Size, ways: Ways, las
     prove is_real(town, kept, limit, turn, lags, added)
     prove every tangle: Tangle { not is_tangle(town, kept + added, tangle) } by {
       if town.crossings.get(tangle.crossing) is some(crossing) {
-        empties(town, kept + added, crossing.first, kept.size + limit, last_beat)
+        empties(town, kept + added, crossing.first, kept.size + limit, horizon)
       }
     }
   }

@@ -28,18 +28,18 @@ spec fn is_move(from: Stop, to: Stop, tooth: ToothId, direction: Direction) -> B
 // Lists a tooth's stops in one direction, from its present arrival outward. Each takes more changes
 // than the one before.
 pub fn stops_toward(town: Town, plan: Plan, tooth: ToothId, direction: Direction) -> List<Stop> {
-  spec last_beat = town.last_beat(plan.allowance)
+  spec horizon = town.horizon(plan.allowance)
   claim result.size > 0 and result[0].plan == plan
   claim every stop in result { is_move(result[0], stop, tooth, direction) }
   claim every stop in result {
-    is_arrival(town, stop.plan.pauses, last_beat, tooth, stop.arrival)
+    is_arrival(town, stop.plan.pauses, horizon, tooth, stop.arrival)
   }
 
   var reached = Stop { arrival: arrival_of(town, plan.pauses, plan.allowance, tooth), plan }
   var stops: List<Stop> = [reached]
   loop {
     invariant is_move(stops[0], reached, tooth, direction)
-    invariant is_arrival(town, reached.plan.pauses, last_beat, tooth, reached.arrival)
+    invariant is_arrival(town, reached.plan.pauses, horizon, tooth, reached.arrival)
     invariant direction == :earlier or reached.arrival >= stops[0].arrival
 
     next = match direction {
@@ -103,10 +103,10 @@ pub data Landing { stop: Stop, obstacle: Obstacle? }
 
 // Gives the stop that a tooth snaps to. `distance` is in parts of a beat, and negative to the left.
 pub fn drag_by(town: Town, plan: Plan, tooth: ToothId, distance: Int) -> Landing {
-  spec last_beat = town.last_beat(plan.allowance)
+  spec horizon = town.horizon(plan.allowance)
   spec start = Stop { arrival: arrival_of(town, plan.pauses, plan.allowance, tooth), plan }
   claim is_move(start, result.stop, tooth, if distance < 0 { :earlier } else { :later })
-  claim is_arrival(town, result.stop.plan.pauses, last_beat, tooth, result.stop.arrival)
+  claim is_arrival(town, result.stop.plan.pauses, horizon, tooth, result.stop.arrival)
 
   direction = if distance < 0 { Direction.earlier } else { Direction.later }
   stops = stops_toward(town, plan, tooth, direction)

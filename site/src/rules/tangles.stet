@@ -23,11 +23,11 @@ pub spec fn are_tracks(
   tracks: [List<List<Int>>],
   town: Town,
   pauses: [Pause],
-  last_beat: Int,
+  horizon: Int,
 ) -> Bool {
   tracks.size <= town.parades.size and every number, of_parade in tracks {
     of_parade.size == town.parades[number].groups.size and every group, track in of_parade {
-      track.size == last_beat + 1 and is_track(track, town.parades[number], number, pauses, group)
+      track.size == horizon + 1 and is_track(track, town.parades[number], number, pauses, group)
     }
   }
 }
@@ -43,25 +43,25 @@ pub fn find_tangles(
   town: Town,
   pauses: [Pause],
   tracks: [List<List<Int>>],
-  last_beat: Size,
+  horizon: Size,
 ) -> List<Tangle> {
-  proved require tracks.size == town.parades.size and are_tracks(tracks, town, pauses, last_beat)
+  proved require tracks.size == town.parades.size and are_tracks(tracks, town, pauses, horizon)
   claim every tangle: Tangle {
-    result.has(tangle) == (is_tangle(town, pauses, tangle) and tangle.beat <= last_beat)
+    result.has(tangle) == (is_tangle(town, pauses, tangle) and tangle.beat <= horizon)
   }
 
   claim are_in_order(result)
 
   var tangles = List<Tangle>()
-  for beat in 0..last_beat + 1 {
+  for beat in 0..horizon + 1 {
     for index, crossing in town.crossings {
       invariant every tangle: Tangle {
         tangles.has(tangle)
           == (is_tangle(town, pauses, tangle) and (tangle.beat, tangle.crossing) < (beat, index))
       }
 
-      first = group_on(town, pauses, tracks, last_beat, crossing.first, beat) else continue
-      second = group_on(town, pauses, tracks, last_beat, crossing.second, beat) else continue
+      first = group_on(town, pauses, tracks, horizon, crossing.first, beat) else continue
+      second = group_on(town, pauses, tracks, horizon, crossing.second, beat) else continue
       tangles.push(Tangle { crossing: index, beat, first, second })
     }
   }
@@ -74,12 +74,12 @@ pub fn group_on(
   town: Town,
   pauses: [Pause],
   tracks: [List<List<Int>>],
-  last_beat: Size,
+  horizon: Size,
   spot: Spot,
   beat: Int,
 ) -> Int? {
-  proved require tracks.size == town.parades.size and are_tracks(tracks, town, pauses, last_beat)
-  proved require is_on_route(town.parades, spot) and 0 <= beat <= last_beat
+  proved require tracks.size == town.parades.size and are_tracks(tracks, town, pauses, horizon)
+  proved require is_on_route(town.parades, spot) and 0 <= beat <= horizon
   claim every group: Int {
     stands_on(town, pauses, spot, group, beat) == (result == some(group))
   }

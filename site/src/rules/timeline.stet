@@ -1,4 +1,4 @@
-// Where the timeline ends. A show is worked out for longer, with room for any pauses.
+// Where the timeline ends. A show is worked out further, to a horizon with room for any pauses.
 import ./parade { Pause }
 import ./show { Show }
 import ./tangles { Tangle, group_on, is_tangle }
@@ -47,10 +47,10 @@ fn last_busy_beat(town: Town, pauses: [Pause]) -> Size {
   claim every beat: Int { beat <= result or not is_busy(town, pauses, beat) }
 
   show = Show(town, pauses, pauses.size)
-  for beat in reverse 0..show.last_beat + 1 {
+  for beat in reverse 0..show.horizon + 1 {
     for crossing in town.crossings {
-      first = group_on(town, pauses, show.tracks, show.last_beat, crossing.first, beat)
-      second = group_on(town, pauses, show.tracks, show.last_beat, crossing.second, beat)
+      first = group_on(town, pauses, show.tracks, show.horizon, crossing.first, beat)
+      second = group_on(town, pauses, show.tracks, show.horizon, crossing.second, beat)
       if first is not none or second is not none { return beat }
     }
   }

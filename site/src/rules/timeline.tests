@@ -21,7 +21,7 @@ test "the timeline stretches to a pause that moves no tooth" {
 // The playhead reads the show's tracks.
 test "every puzzle's show is worked out as far as its timeline goes" {
   level = levels[each(0..levels.size)]
-  expect booked_end(level.town) <= level.town.last_beat(level.allowance())
+  expect booked_end(level.town) <= level.town.horizon(level.allowance())
 }
 
 // The last beat on which the plain board has a piece on a square that routes go through twice.

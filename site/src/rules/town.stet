@@ -27,8 +27,9 @@ pub spec fn stands_on(town: Town, pauses: [Pause], spot: Spot, group: Int, beat:
   head - marcher.act.length < spot.position <= head
 }
 
-// Gives a beat by which everyone has left the last crossing, wherever the pauses go.
-pub fn Town.last_beat(self, most_pauses: Size) -> Size {
+// Gives a beat by which everyone has left the last crossing, wherever the pauses go. The marching
+// is worked out this far, but the player sees only as far as the timeline's last beat.
+pub fn Town.horizon(self, most_pauses: Size) -> Size {
   claim every crossing in @crossings {
     is_clear_by(self, crossing.first, most_pauses, result)
       and is_clear_by(self, crossing.second, most_pauses, result)
@@ -80,12 +81,12 @@ proof fn stays_clear(
   pauses: [Pause],
   spot: Spot,
   most_pauses: Int,
-  last_beat: Int,
+  horizon: Int,
   group: Int,
   beat: Int,
 ) {
-  require is_clear_by(town, spot, most_pauses, last_beat)
-  require pauses.size <= most_pauses and 0 <= last_beat <= beat
+  require is_clear_by(town, spot, most_pauses, horizon)
+  require pauses.size <= most_pauses and 0 <= horizon <= beat
   claim not stands_on(town, pauses, spot, group, beat)
 
   if 0 <= spot.parade < town.parades.size and 0 <= group < town.parades[spot.parade].groups.size {
@@ -93,26 +94,26 @@ proof fn stays_clear(
   }
 }
 
-pub spec fn is_empty_after(town: Town, pauses: [Pause], spot: Spot, last_beat: Int) -> Bool {
+pub spec fn is_empty_after(town: Town, pauses: [Pause], spot: Spot, horizon: Int) -> Bool {
   every beat: Int {
     every group: Int {
-      beat <= last_beat or not stands_on(town, pauses, spot, group, beat)
+      beat <= horizon or not stands_on(town, pauses, spot, group, beat)
     }
   }
 }
 
-pub proof fn empties(town: Town, pauses: [Pause], spot: Spot, most_pauses: Int, last_beat: Int) {
-  require is_clear_by(town, spot, most_pauses, last_beat)
-  require pauses.size <= most_pauses and last_beat >= 0
-  claim is_empty_after(town, pauses, spot, last_beat)
+pub proof fn empties(town: Town, pauses: [Pause], spot: Spot, most_pauses: Int, horizon: Int) {
+  require is_clear_by(town, spot, most_pauses, horizon)
+  require pauses.size <= most_pauses and horizon >= 0
+  claim is_empty_after(town, pauses, spot, horizon)
 
   prove every beat: Int {
     every group: Int {
-      beat <= last_beat or not stands_on(town, pauses, spot, group, beat)
+      beat <= horizon or not stands_on(town, pauses, spot, group, beat)
     }
   } by {
-    if beat > last_beat {
-      stays_clear(town, pauses, spot, most_pauses, last_beat, group, beat)
+    if beat > horizon {
+      stays_clear(town, pauses, spot, most_pauses, horizon, group, beat)
     }
   }
 }

@@ -24,7 +24,7 @@ pub live level = levels[@level_index]
 pub live show = Show(@level.town, @plan.pauses, @plan.allowance)
 pub live stars = @level.stars(@plan.pauses.size, @show.tangles.size)
 
-// The timeline's end. The show is worked out for longer, but the player can't go there.
+// The timeline's end. The show is worked out to its horizon, but the player can't go there.
 pub live last_beat = timeline_end(@level.town, @plan.pauses)
 
 // Whatever the player does, the plan is one for this puzzle, so a reload would keep all of it.
