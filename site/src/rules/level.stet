@@ -52,12 +52,16 @@ pub fn Level.plan_of(self, pauses: [Pause]) -> Plan {
 
   // A pause that fits is left out only for want of room.
   claim every pause in pauses {
-    result.pauses.has(pause) or not fits(@town, town_horizon, pause) or result.pauses.size == @par + 2
+    result.pauses.has(pause)
+      or not fits(@town, town_horizon, pause)
+      or result.pauses.size == @par + 2
   }
 
   // A plan of pauses that fit comes back just as it was saved.
-  spec is_plan = pauses.size <= @par + 2
-    and every at, pause in pauses { fits(@town, town_horizon, pause) and not pauses[..at].has(pause) }
+  spec is_plan = pauses.size <= @par + 2 and every at, pause in pauses {
+    fits(@town, town_horizon, pause) and not pauses[..at].has(pause)
+  }
+
   claim if is_plan { result.pauses == pauses }
 
   horizon = @town.horizon(@allowance())

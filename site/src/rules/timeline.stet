@@ -1,8 +1,49 @@
-// Where the timeline ends. A show is worked out further, to a horizon with room for any pauses.
+// Where the timeline ends, and where its beats go along the track that it's drawn on.
 import ./parade { Pause }
 import ./show { Show }
 import ./tangles { Tangle, group_on, is_tangle }
 import ./town { Town, stands_on }
+
+// A show is worked out further than `last_beat`, to its horizon, but the player can't go there.
+// The beats share the track equally. Wherever a method takes a `track`, that's its width in pixels.
+pub data Timeline { last_beat: Size }
+
+pub fn Timeline.beats(self) -> Int { @last_beat + 1 }
+
+// How much of the track some beats take up.
+pub fn Timeline.percent_of(self, beats: Int) -> F64 { F64(beats) * 100.0 / F64(@beats()) }
+
+// A preview doesn't stretch the timeline, since that would move it under the pointer. So what it
+// shows is cut off at the end.
+pub fn Timeline.cut_off(self, beat: Int) -> Int { min(beat, @beats()) }
+
+// This and `width_of` place some beats in percent, cut off at the end.
+pub fn Timeline.left_of(self, beat: Int) -> F64 { @percent_of(@cut_off(beat)) }
+
+pub fn Timeline.width_of(self, from: Int, until: Int) -> F64 {
+  @percent_of(@cut_off(until) - @cut_off(from))
+}
+
+// The pixel that a beat starts on.
+pub fn Timeline.x_of(self, beat: Int, track: Int) -> Int { beat * track / @beats() }
+
+// The pixel in the middle of a beat, or the track's end for one that's cut off.
+pub fn Timeline.middle_of(self, beat: Int, track: Int) -> Int {
+  (@x_of(@cut_off(beat), track) + @x_of(@cut_off(beat + 1), track)) / 2
+}
+
+// The first beat that's wholly to the right of a pixel.
+pub fn Timeline.first_beat_from(self, x: Int, track: Int) -> Int { (x * @beats()).ceil_div(track) }
+
+// This and `pixels_in` keep their fractions, since a pointer may be anywhere within a beat.
+pub fn Timeline.beats_in(self, pixels: F64, track: F64) -> F64 { pixels / @beat_width(track) }
+
+pub fn Timeline.pixels_in(self, beats: F64, track: F64) -> F64 { beats * @beat_width(track) }
+
+fn Timeline.beat_width(self, track: F64) -> F64 { track / F64(@beats()) }
+
+// The beat that's so many beats along the track, or the nearest if that's off either end.
+pub fn Timeline.beat_at(self, beats: F64) -> Int { beats.floor().to_int_clamped(0, @last_beat) }
 
 const empty_beats = 2
 

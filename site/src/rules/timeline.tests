@@ -44,3 +44,19 @@ test "the end is that of a plain model" (
   wanted = [last_on_crossing(town.parades, []) + 2, last_on_crossing(town.parades, pauses)]
   expect (wanted[..] + pauses.map(it => it.beat)).max() == timeline_end(town, pauses)
 }
+
+test "beats are placed in percent, and cut off at the end" {
+  timeline = Timeline { last_beat: 15 }
+  expect [0, 6, 16, 20].map(it => timeline.left_of(it)) == [0.0, 37.5, 100.0, 100.0]
+  expect [8, 16, 20].map(until => timeline.width_of(6, until)) == [12.5, 62.5, 62.5]
+}
+
+test "beats are turned into pixels and back" {
+  timeline = Timeline { last_beat: 15 }
+  expect timeline.x_of(6, track: 320) == 120
+  expect [6, 15, 20].map(it => timeline.middle_of(it, track: 320)) == [130, 310, 320]
+  expect [120, 121].map(it => timeline.first_beat_from(it, track: 320)) == [6, 7]
+  expect timeline.beats_in(130.0, track: 320.0) == 6.5
+  expect timeline.pixels_in(6.5, track: 320.0) == 130.0
+  expect [-0.5, 6.9, 17.0].map(it => timeline.beat_at(it)) == [0, 6, 15]
+}

@@ -7,7 +7,7 @@ import ./viewport
 pub var beat = 0
 pub var is_playing = false
 
-tested claim 0 <= @beat <= game.last_beat
+tested claim 0 <= @beat <= game.timeline.last_beat
 
 // The time that the map is drawn at. It glides after `beat`, and only affects the picture.
 pub var drawn_time = 0.0
@@ -28,7 +28,7 @@ pub fn seek(wanted: Int) {
 // This pans no more than it must, so that the timeline holds still under a pointer.
 pub fn drag_to(wanted: Int) {
   stop()
-  @beat = wanted.clamp(0, game.last_beat)
+  @beat = wanted.clamp(0, game.timeline.last_beat)
   viewport.bring_into_view(@beat, @beat + 1, margin_percent: 0)
 }
 
@@ -47,14 +47,14 @@ pub fn rewind() {
 }
 
 pub fn toggle_playing() {
-  if not @is_playing and @beat == game.last_beat { rewind() }
+  if not @is_playing and @beat == game.timeline.last_beat { rewind() }
   @is_playing = not @is_playing
 }
 
 task play {
   run while @is_playing
 
-  while @beat < game.last_beat {
+  while @beat < game.timeline.last_beat {
     await sleep(@beat_length)
     @beat += 1
     viewport.bring_into_view(@beat, @beat + 1)
@@ -66,9 +66,9 @@ task play {
 
 // A stretched timeline can shrink to the playhead, or past it. Play then has no next beat to go to.
 task stop_at_end {
-  restart on game.last_beat
+  restart on game.timeline.last_beat
 
-  if @beat >= game.last_beat { drag_to(game.last_beat) }
+  if @beat >= game.timeline.last_beat { drag_to(game.timeline.last_beat) }
 }
 
 // The reward for clearing a puzzle is to watch the parades thread through each other.

@@ -14,7 +14,7 @@ import ./viewport
 // The pause that picking a group would add now. A click may not give one past the timeline's end,
 // so the rest of the group's track, which goes on to the show's horizon, is left out.
 pub fn pause_for(parade: Int, group: Int) -> Pause? {
-  track = game.show.tracks[parade][group][..game.last_beat + 1]
+  track = game.show.tracks[parade][group][..game.timeline.beats()]
   Pause { parade, group, beat: try next_step(track, clock.beat) }
 }
 

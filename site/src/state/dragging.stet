@@ -50,7 +50,7 @@ pub live drag = if @hold?.gesture is some(:dragging(grip, distance)) {
 pub fn press(event: PointerEvent, pressed: ToothId?) {
   if event.button != 0 or (@hold is some(other) and other.pointer != event.id) { return }
   refusal.dismiss()
-  pressed_at = event.x / beat_width(event)
+  pressed_at = game.timeline.beats_in(event.x, event.width)
   if pressed is some(tooth) {
     clock.stop()
     set_gesture(event, :pressing(Grip { tooth, pressed_at, pressed_y: event.y }))
@@ -126,7 +126,7 @@ fn set_gesture(event: PointerEvent, gesture: Gesture) {
 
 fn scrub_to(event: PointerEvent) {
   set_gesture(event, :scrubbing)
-  seek_to(event.x / beat_width(event))
+  seek_to(game.timeline.beats_in(event.x, event.width))
 }
 
 // A browser has chosen whether to scroll by the time that a touch has gone this many pixels.
@@ -145,7 +145,8 @@ fn finish_touch(touch: Touch, event: PointerEvent) {
   if is_flick or has_scrolled or touch.stops_glide { return }
 
   pixels = event.client_x - touch.x
-  beats = if pixels.abs() < wobble(event) { 0.0 } else { pixels / beat_width(event) }
+  is_tap = pixels.abs() < wobble(event)
+  beats = if is_tap { 0.0 } else { game.timeline.beats_in(pixels, event.width) }
   seek_to(touch.pressed_at + beats)
 }
 
@@ -154,15 +155,15 @@ fn is_past_wobble(grip: Grip, event: PointerEvent) -> Bool {
 }
 
 fn pixels_pulled(grip: Grip, event: PointerEvent) -> F64 {
-  event.x - grip.pressed_at * beat_width(event)
+  event.x - game.timeline.pixels_in(grip.pressed_at, event.width)
 }
 
 fn pull(grip: Grip, event: PointerEvent) {
   pixels = pixels_pulled(grip, event)
 
   // Half a pixel is taken off, so that a pointer's rounding can't break a tie the wrong way.
-  parts = (pixels - pixels.clamp(-0.5, 0.5)) / beat_width(event) * F64(parts_per_beat)
-  distance = parts.round().to_int() else panic("the track has a width")
+  beats = game.timeline.beats_in(pixels - pixels.clamp(-0.5, 0.5), event.width)
+  distance = (beats * F64(parts_per_beat)).round().to_int() else panic("the track has a width")
   set_gesture(event, :dragging(grip, distance))
 }
 
@@ -185,8 +186,4 @@ fn wobble(event: PointerEvent) -> F64 {
 
 fn track_top(event: PointerEvent) -> F64 { event.client_y - event.y }
 
-fn beat_width(event: PointerEvent) -> F64 { event.width / F64(game.last_beat + 1) }
-
-fn seek_to(beats: F64) {
-  clock.drag_to(beats.floor().to_int_clamped(0, game.last_beat))
-}
+fn seek_to(beats: F64) { clock.drag_to(game.timeline.beat_at(beats)) }

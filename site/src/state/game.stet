@@ -9,7 +9,7 @@ import ../rules/parade { Pause }
 import ../rules/plan { Plan }
 import ../rules/progress { Progress }
 import ../rules/show { Show }
-import ../rules/timeline { timeline_end }
+import ../rules/timeline { Timeline, timeline_end }
 
 live saved = storage.slot("parades", Progress {}, on.outside_change: catch_up())
 
@@ -23,9 +23,7 @@ pub var triumphs = 0
 pub live level = levels[@level_index]
 pub live show = Show(@level.town, @plan.pauses, @plan.allowance)
 pub live stars = @level.stars(@plan.pauses.size, @show.tangles.size)
-
-// The timeline's end. The show is worked out to its horizon, but the player can't go there.
-pub live last_beat = timeline_end(@level.town, @plan.pauses)
+pub live timeline = Timeline { last_beat: timeline_end(@level.town, @plan.pauses) }
 
 // Whatever the player does, the plan is one for this puzzle, so a reload would keep all of it.
 tested claim @level.plan_of(@plan.pauses) == @plan
@@ -86,7 +84,7 @@ pub fn set_plan(wanted: Plan) { change_plan(it => it = wanted) }
 pub fn clear_pauses() { change_plan(it => it = Plan(it.allowance)) }
 
 pub fn shifted_beat(pause: Pause, direction: Direction) -> Int? {
-  free_beat(@level.town.parades[pause.parade], @plan.pauses, pause, direction, @last_beat)
+  free_beat(@level.town.parades[pause.parade], @plan.pauses, pause, direction, @timeline.last_beat)
 }
 
 pub fn shift_pause(index: Int, direction: Direction) {

@@ -16,8 +16,7 @@ pub var zoom = Zoom.whole
 var frame_width: Size = 1
 var left = 0
 
-live beats = game.last_beat + 1
-pub live least_width = @zoom.least_beat_width * @beats
+pub live least_width = @zoom.least_beat_width * game.timeline.beats()
 
 pub live pan = Pan {
   track: max(@frame_width * @zoom.percent / 100, @least_width),
@@ -26,10 +25,8 @@ pub live pan = Pan {
 }
 
 // The first beat that's wholly in sight, now and when panned to the end.
-pub live first_beat = (@left * @beats).ceil_div(@pan.track)
-pub live last_first_beat = (@pan.most() * @beats).ceil_div(@pan.track)
-
-pub fn x_of(beat: Int) -> Int { beat * @pan.track / @beats }
+pub live first_beat = game.timeline.first_beat_from(@left, @pan.track)
+pub live last_first_beat = game.timeline.first_beat_from(@pan.most(), @pan.track)
 
 // A frame has no width while it's being removed.
 pub fn note_width(width: F64) {
@@ -48,11 +45,14 @@ pub fn zoom_to(wanted: Zoom, playhead: Int) {
   bring_into_view(playhead, playhead + 1, margin_percent: 50)
 }
 
-pub fn pan_to(beat: Int) { scroll(min(x_of(beat), @pan.most())) }
+pub fn pan_to(beat: Int) {
+  scroll(min(game.timeline.x_of(beat, @pan.track), @pan.most()))
+}
 
 // Brings some beats into view, with some of the frame to spare on each side.
 pub fn bring_into_view(from: Int, until: Int, margin_percent: Int = 25) {
-  scroll(@pan.left_to_show(x_of(from), x_of(until), @frame_width * margin_percent / 100))
+  (start, end) = (game.timeline.x_of(from, @pan.track), game.timeline.x_of(until, @pan.track))
+  scroll(@pan.left_to_show(start, end, @frame_width * margin_percent / 100))
 }
 
 fn scroll(to: Int) {

@@ -12,17 +12,6 @@ import ../state/game
 import ../state/preview
 import ./portrait { Portrait }
 
-// How much of the timeline's width some beats take up.
-pub fn percent_of(beats: Int) -> F64 { F64(beats) * 100.0 / F64(game.last_beat + 1) }
-
-// A preview doesn't stretch the timeline, since that would move it under the pointer. So what it
-// shows is cut off at the end.
-pub fn cut_off(beat: Int) -> Int { min(beat, game.last_beat + 1) }
-
-pub fn left_of(beat: Int) -> F64 { percent_of(cut_off(beat)) }
-
-pub fn width_of(from: Int, until: Int) -> F64 { percent_of(cut_off(until) - cut_off(from)) }
-
 pub view Lane(index: Int, crossing: Crossing) {
   <div class="lane" role="group" aria-label="Crossing {crossing_letter(index)}">
     <Comb crossing={index} spot={crossing.first} is_upper={true}/>
@@ -53,8 +42,8 @@ view Mark(tangle: Tangle, fate: Fate) {
     class="mark {fate.classes}"
     role="img"
     aria-label="Beat {tangle.beat}: {first.title} and {second.title} {fate.verb}"
-    style.left="{percent_of(tangle.beat)}%"
-    style.width="{percent_of(1)}%"
+    style.left="{game.timeline.percent_of(tangle.beat)}%"
+    style.width="{game.timeline.percent_of(1)}%"
   >
     <b class="cross"></b>
   </i>
@@ -68,21 +57,25 @@ view Comb(crossing: Int, spot: Spot, is_upper: Bool) {
   until = teeth[teeth.size - 1].until
 
   <div class="comb team-{team_of(spot.parade).name}" class.upper={is_upper}>
-    <div class="spine" style.left="{left_of(from)}%" style.width="{width_of(from, until)}%"></div>
+    <div
+      class="spine"
+      style.left="{game.timeline.left_of(from)}%"
+      style.width="{game.timeline.width_of(from, until)}%"
+    ></div>
     for tooth in teeth key tooth.group {
       <MovableTooth id={ToothId { crossing, spot, group: tooth.group }} tooth={tooth}/>
     }
     // An outline shows where a tooth would go. In a drag, the tooth itself goes there too.
     for ghost in previewed if ghost != present[ghost.group] key ghost.group {
-      if ghost.from > game.last_beat { continue }
+      if ghost.from > game.timeline.last_beat { continue }
       <div
         class="ghost-tooth"
-        style.left="{left_of(ghost.from)}%"
-        style.width="{width_of(ghost.from, ghost.until)}%"
+        style.left="{game.timeline.left_of(ghost.from)}%"
+        style.width="{game.timeline.width_of(ghost.from, ghost.until)}%"
       ></div>
     }
     <div class="overruns">
-      for tooth in previewed if tooth.until > game.last_beat + 1 key tooth.group {
+      for tooth in previewed if tooth.until > game.timeline.beats() key tooth.group {
         <Overrun act={game.level.town.act_of(spot.parade, tooth.group)} tooth={tooth}/>
       }
     </div>
@@ -122,17 +115,17 @@ view MovableTooth(id: ToothId, tooth: Tooth) {
     data-tooth={key_of(id)}
     class="tooth"
     class.pointed={preview.is_pointed_at(id.spot.parade, id.group)}
-    class.past-end={tooth.from > game.last_beat}
+    class.past-end={tooth.from > game.timeline.last_beat}
     class.held={dragging.drag?.tooth == id}
     class.lit={advice.lit_tooth == id and dragging.drag is none}
     role="slider"
     tabindex="0"
     aria-label="{act.title}, from beat {tooth.from} to {tooth.until - 1}"
     aria-valuenow={tooth.from}
-    aria-valuemax={max(game.last_beat, tooth.from)}
+    aria-valuemax={max(game.timeline.last_beat, tooth.from)}
     aria-keyshortcuts="Shift+ArrowRight Shift+ArrowLeft"
-    style.left="{left_of(tooth.from)}%"
-    style.width="{width_of(tooth.from, tooth.until)}%"
+    style.left="{game.timeline.left_of(tooth.from)}%"
+    style.width="{game.timeline.width_of(tooth.from, tooth.until)}%"
     on.keydown={commands.press_on_tooth(id, event)}
   >
     <Portrait act={act}/>

@@ -3,7 +3,6 @@ import ../art/cast { team_of }
 import ../state/dragging
 import ../state/game
 import ../state/viewport
-import ./lane { cut_off, left_of, percent_of, width_of }
 import ./portrait { Portrait }
 
 const banner_width = 18
@@ -11,13 +10,18 @@ const banner_width = 18
 pub view Ruler() {
   spacing = match viewport.zoom {
     :full => 1
-    :whole if game.last_beat > 40 => 10
+    :whole if game.timeline.last_beat > 40 => 10
     else => 5
   }
 
-  <div class="ruler" style.background-size="{percent_of(1)}% 5px" aria-hidden="true">
-    for beat in 0..=game.last_beat if beat % spacing == 0 {
-      <span style.left="{percent_of(beat)}%" style.width="{percent_of(1)}%">{beat}</span>
+  <div class="ruler" style.background-size="{game.timeline.percent_of(1)}% 5px" aria-hidden="true">
+    for beat in 0..=game.timeline.last_beat if beat % spacing == 0 {
+      <span
+        style.left="{game.timeline.percent_of(beat)}%"
+        style.width="{game.timeline.percent_of(1)}%"
+      >
+        {beat}
+      </span>
     }
     <Flags/>
   </div>
@@ -27,16 +31,15 @@ pub view Ruler() {
 view Flags() {
   plan = if dragging.drag is some(drag) { drag.landing.stop.plan } else { game.plan }
   pauses = plan.pauses.sorted_by(it => it.beat)
-  feet =
-    pauses.map(it => (viewport.x_of(cut_off(it.beat)) + viewport.x_of(cut_off(it.beat + 1))) / 2)
+  feet = pauses.map(it => game.timeline.middle_of(it.beat, viewport.pan.track))
   banners = spread_out(feet, viewport.pan.track)
 
   for index, pause in pauses key pause {
     act = game.level.town.act_of(pause.parade, pause.group)
     <i
       class="flag team-{team_of(pause.parade).name}"
-      style.left="{left_of(pause.beat)}%"
-      style.width="{width_of(pause.beat, pause.beat + 1)}%"
+      style.left="{game.timeline.left_of(pause.beat)}%"
+      style.width="{game.timeline.width_of(pause.beat, pause.beat + 1)}%"
     >
       <b
         class="banner"

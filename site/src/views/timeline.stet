@@ -5,7 +5,7 @@ import ../state/clock
 import ../state/dragging
 import ../state/game
 import ../state/viewport
-import ./lane { Lane, percent_of, tooth_under }
+import ./lane { Lane, tooth_under }
 import ./ruler { Ruler }
 
 pub view Timeline() {
@@ -22,7 +22,7 @@ pub view Timeline() {
       type="range"
       aria-label="Beat"
       min="0"
-      max={game.last_beat}
+      max={game.timeline.last_beat}
       value={clock.beat}
       on.input={clock.seek(value)}
     />
@@ -58,8 +58,8 @@ view Track() {
     }
     <div
       class="playhead"
-      style.left="{percent_of(clock.beat)}%"
-      style.width="{percent_of(1)}%"
+      style.left="{game.timeline.percent_of(clock.beat)}%"
+      style.width="{game.timeline.percent_of(1)}%"
       aria-hidden="true"
     >
       <b>{clock.beat}</b>
