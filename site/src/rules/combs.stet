@@ -1,7 +1,7 @@
 // A parade's comb at a crossing has a tooth for each group, as wide as the time that it spends
 // there.
 import ./march { head_at, march }
-import ./parade { Pause }
+import ./parade { GroupId, Pause }
 import ./show { Show, never_goes_back }
 import ./streets { Spot }
 import ./tangles { Tangle }
@@ -40,13 +40,11 @@ pub fn comb_at(town: Town, show: Show, spot: Spot) -> List<Tooth> {
 // Says which tooth is meant, whatever the pauses are. The spot is one of the crossing's two.
 pub data ToothId { crossing: Int, spot: Spot, group: Int }
 
-pub fn ToothId.pause_on(self, beat: Int) -> Pause {
-  Pause { parade: @spot.parade, group: @group, beat }
-}
+pub fn ToothId.group_id(self) -> GroupId { GroupId { parade: @spot.parade, group: @group } }
 
-pub fn ToothId.owns(self, pause: Pause) -> Bool {
-  pause.parade == @spot.parade and pause.group == @group
-}
+pub fn ToothId.pause_on(self, beat: Int) -> Pause { @group_id().pause_on(beat) }
+
+pub fn ToothId.owns(self, pause: Pause) -> Bool { pause.group_id() == @group_id() }
 
 pub fn teeth_of(town: Town) -> List<ToothId> {
   var teeth = List<ToothId>()

@@ -38,6 +38,13 @@ pub data Parade { tempo: Tempo, route: List<Cell>, groups: List<Group> }
 
 pub fn Parade.steps_on(self, beat: Int) -> Bool { beat > 0 and beat % @tempo == 0 }
 
+// Says which group is meant, by its parade's place in the town and its own place in that parade.
+pub data GroupId { parade: Int, group: Int }
+
+pub fn GroupId.pause_on(self, beat: Int) -> Pause { Pause { parade: @parade, group: @group, beat } }
+
 // Tells a group to mark time on `beat`, in place of the step that it would take then.
 pub data Pause { parade: Int, group: Int, beat: Int }
 Pause is Json
+
+pub fn Pause.group_id(self) -> GroupId { GroupId { parade: @parade, group: @group } }

@@ -1,6 +1,6 @@
 // The whole day's marching for one set of pauses, and the tangles in it.
 import ./march { march }
-import ./parade { Pause }
+import ./parade { GroupId, Pause }
 import ./tangles { Tangle, are_in_order, are_tracks, find_tangles, is_tangle }
 import ./town { Town, empties, is_empty_after }
 
@@ -56,3 +56,5 @@ pub fn Show.new(town: Town, pauses: [Pause], most_pauses: Size) -> Show {
 
   Show { horizon, tracks, tangles }
 }
+
+pub fn Show.track_of(self, id: GroupId) -> [Int] { @tracks[id.parade][id.group] }

@@ -3,7 +3,7 @@ import ./combs { ToothId, arrival_of, is_arrival }
 import ./march { head_at }
 import ./march_laws { costs_one_step_at_most, ignores_other_pauses }
 import ./moves { Direction }
-import ./parade { Parade, Pause }
+import ./parade { GroupId, Parade, Pause }
 import ./plan { Plan }
 import ./town { Town }
 
@@ -80,8 +80,7 @@ fn take_back_latest(stop: Stop, tooth: ToothId) -> Plan? {
   plan
 }
 
-// `held_up_by` has a group's place in the tooth's own parade.
-pub type Obstacle = no_pauses_left | no_earlier_pause | held_up_by(Int)
+pub type Obstacle = no_pauses_left | no_earlier_pause | held_up_by(GroupId)
 
 // Says why a tooth goes no further than its last stop in some direction.
 pub fn obstacle_past(town: Town, last: Stop, tooth: ToothId, direction: Direction) -> Obstacle {
@@ -91,7 +90,7 @@ pub fn obstacle_past(town: Town, last: Stop, tooth: ToothId, direction: Directio
   for ahead in reverse 0..tooth.group {
     further_ahead = last.plan.pauses.filter(it => it.group < ahead)
     if arrival_of(town, further_ahead, last.plan.allowance, tooth) < last.arrival {
-      return :held_up_by(ahead)
+      return :held_up_by(GroupId { parade: tooth.spot.parade, group: ahead })
     }
   }
 

@@ -10,6 +10,9 @@ fn tooth_at(level: Level, crossing: Int, parade: Int, group: Int) -> ToothId {
     else panic("no such tooth")
 }
 
+// The first group of the second parade.
+const front = GroupId { parade: 1, group: 0 }
+
 fn drag_cake(pauses: [Pause], distance: Int) -> Landing {
   drag_by(levels[0].town, levels[0].plan_of(pauses), tooth_at(levels[0], 0, 1, 1), distance)
 }
@@ -38,13 +41,13 @@ test "only the last stop each way has an obstacle" {
 
   // A gap soaks up the whale's first pause, but not its second.
   expect drag_cake([pause(1, 0, 2)], -1).obstacle == :no_earlier_pause
-  expect drag_cake([pause(1, 0, 2), pause(1, 0, 4)], -1).obstacle == :held_up_by(0)
+  expect drag_cake([pause(1, 0, 2), pause(1, 0, 4)], -1).obstacle == :held_up_by(front)
 }
 
 test "the group that holds a tooth up is the one that paused, and not one in between" {
   level = levels[7]
   plan = level.plan_of([pause(1, 0, 2), pause(1, 0, 4)])
-  expect drag_by(level.town, plan, tooth_at(level, 0, 1, 2), -1).obstacle == :held_up_by(0)
+  expect drag_by(level.town, plan, tooth_at(level, 0, 1, 2), -1).obstacle == :held_up_by(front)
 }
 
 fn arrival_on_board(level: Level, pauses: [Pause], tooth: ToothId) -> Int {

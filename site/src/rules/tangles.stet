@@ -1,12 +1,19 @@
 // Finds the beats on which two groups share a crossing.
 import ./march { is_track }
 import ./march_laws { stays_behind }
-import ./parade { Pause }
+import ./parade { GroupId, Pause }
 import ./streets { Crossing, Spot, is_on_route }
 import ./town { Town, stands_on }
 
 // Two groups on one crossing, given by their places in its first and second spots' parades.
 pub data Tangle { crossing: Int, beat: Int, first: Int, second: Int }
+
+pub fn Tangle.group_ids(self, town: Town) -> (GroupId, GroupId) {
+  crossing = town.crossings[@crossing]
+  first = GroupId { parade: crossing.first.parade, group: @first }
+  second = GroupId { parade: crossing.second.parade, group: @second }
+  (first, second)
+}
 
 pub spec fn is_tangle(town: Town, pauses: [Pause], tangle: Tangle) -> Bool {
   crossing = town.crossings.get(tangle.crossing) else return false

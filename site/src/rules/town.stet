@@ -1,7 +1,7 @@
 // A puzzle's parades and their crossings, and how long they can take to get through.
 import ./march { head_at }
 import ./march_laws { keeps_going }
-import ./parade { Act, Parade, Pause }
+import ./parade { Act, GroupId, Parade, Pause }
 import ./streets { Crossing, Spot, find_crossings, has_no_repeats, is_crossing }
 
 pub type Town { pub readonly parades: List<Parade>, pub readonly crossings: List<Crossing> }
@@ -17,7 +17,12 @@ pub fn Town.new(take parades: List<Parade>) -> Town {
   Town { parades, crossings }
 }
 
-pub fn Town.act_of(self, parade: Int, group: Int) -> Act { @parades[parade].groups[group].act }
+pub fn Town.act_of(self, id: GroupId) -> Act { @parades[id.parade].groups[id.group].act }
+
+// Lists a parade's groups, from the front.
+pub fn Town.groups_of(self, parade: Int) -> List<GroupId> {
+  List.filled_by(@parades[parade].groups.size, group => GroupId { parade, group })
+}
 
 // Whether any part of a group is on a spot of its parade's route.
 pub spec fn stands_on(town: Town, pauses: [Pause], spot: Spot, group: Int, beat: Int) -> Bool {

@@ -1,6 +1,7 @@
 // The hint that the player has asked for.
 import ../rules/combs { tooth_moved_by }
 import ../rules/hints { Hint, hint_for }
+import ../rules/parade { GroupId }
 import ../rules/plan { Plan }
 import ./clock
 import ./controls
@@ -32,7 +33,7 @@ pub live lit_tooth = if @hint is some(:give(pause)) {
 // Once the playhead has moved on or back, picking the group may give some other pause.
 fn can_be_followed(offered: Hint) -> Bool {
   match offered {
-    :give(pause) => controls.pause_for(pause.parade, pause.group) == pause
+    :give(pause) => controls.pause_for(pause.group_id()) == pause
     :take_back(_) => true
   }
 }
@@ -49,6 +50,6 @@ pub fn ask() {
   Window.scroll_into_view("timeline-frame")
 }
 
-pub fn suggests_pausing(parade: Int, group: Int) -> Bool {
-  @hint is some(:give(pause)) and pause.parade == parade and pause.group == group
+pub fn suggests_pausing(id: GroupId) -> Bool {
+  @hint is some(:give(pause)) and pause.group_id() == id
 }

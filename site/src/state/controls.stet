@@ -2,7 +2,7 @@
 import widgets/toasts
 import ../rules/combs { ToothId }
 import ../rules/moves { Direction, next_step }
-import ../rules/parade { Pause }
+import ../rules/parade { GroupId, Pause }
 import ../rules/stops { obstacle_past, stops_toward }
 import ./clock
 import ./dragging
@@ -13,15 +13,15 @@ import ./viewport
 
 // The pause that picking a group would add now. A click may not give one past the timeline's end,
 // so the rest of the group's track, which goes on to the show's horizon, is left out.
-pub fn pause_for(parade: Int, group: Int) -> Pause? {
-  track = game.show.tracks[parade][group][..game.timeline.beats()]
-  Pause { parade, group, beat: try next_step(track, clock.beat) }
+pub fn pause_for(id: GroupId) -> Pause? {
+  track = game.show.track_of(id)[..game.timeline.beats()]
+  id.pause_on(try next_step(track, clock.beat))
 }
 
-pub fn mark_time(parade: Int, group: Int) {
+pub fn mark_time(id: GroupId) {
   if game.plan.spare() == 0 {
     toasts.show("You have no pauses left. Take one back to try another.")
-  } else if pause_for(parade, group) is some(pause) {
+  } else if pause_for(id) is some(pause) {
     game.add_pause(pause)
   } else {
     toasts.show("That group has no steps left. Go back along the timeline first.")

@@ -1,5 +1,5 @@
 // What would happen if the player let go of a tooth, or paused the group that's pointed at.
-import ../rules/parade { Pause }
+import ../rules/parade { GroupId, Pause }
 import ../rules/show { Show }
 import ../rules/tangles { missing_from }
 import ./controls
@@ -7,10 +7,9 @@ import ./dragging
 import ./game
 import ./refusal
 
-// Each of these is a parade's number and one of its groups'.
-var hovered: (Int, Int)? = none
-var focused: (Int, Int)? = none
-var tabbed_to: (Int, Int)? = none
+var hovered: GroupId? = none
+var focused: GroupId? = none
+var tabbed_to: GroupId? = none
 
 // A click gives a group the focus too, so the focus counts only where Tab put it.
 live pointed = if @focused is not none and @focused == @tabbed_to { @focused } else { @hovered }
@@ -38,24 +37,23 @@ pub live going = missing_from(@show.tangles, game.show.tangles)
 pub live coming = missing_from(game.show.tangles, @show.tangles)
 
 fn try_pointed() -> Trial? {
-  (parade, group) = try @pointed
-  pause = try controls.pause_for(parade, group)
+  pause = try controls.pause_for(try @pointed)
   Trial { pause, show: Show(game.level.town, game.plan.pauses + [pause], game.plan.allowance) }
 }
 
-pub fn is_pointed_at(parade: Int, group: Int) -> Bool { @pointed == some((parade, group)) }
+pub fn is_pointed_at(id: GroupId) -> Bool { @pointed == id }
 
 // This and the next two take a group's events. A finger can't point without pressing.
-pub fn enter(event: PointerEvent, parade: Int, group: Int) {
+pub fn enter(event: PointerEvent, id: GroupId) {
   if event.touch { return }
   refusal.dismiss()
-  @hovered = (parade, group)
+  @hovered = id
 }
 
 // A group can march in under a pointer that's at rest, so it takes a move to overrule Tab.
-pub fn move(event: PointerEvent, parade: Int, group: Int) {
+pub fn move(event: PointerEvent, id: GroupId) {
   if event.touch { return }
-  @hovered = (parade, group)
+  @hovered = id
   @tabbed_to = none
 }
 
@@ -63,7 +61,7 @@ pub fn leave(event: PointerEvent) {
   if not event.touch { @hovered = none }
 }
 
-pub fn note_focus(group: (Int, Int)?) { @focused = group }
+pub fn note_focus(id: GroupId?) { @focused = id }
 
 // A button hears the end of the Tab that reaches it. With Ctrl, that came from another browser tab.
 pub fn release_key(key: KeyEvent) {

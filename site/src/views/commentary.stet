@@ -3,6 +3,7 @@ import ../art/cast { crossing_letter }
 import ../rules/combs { ToothId }
 import ../rules/hints { Hint }
 import ../rules/moves { delayed_groups }
+import ../rules/parade { GroupId }
 import ../rules/stops { Obstacle }
 import ../rules/tangles { Tangle }
 import ../state/advice
@@ -19,7 +20,7 @@ pub view Commentary() {
     if dragging.drag is some(drag) {
       {describe_drag(drag)}
     } else if refusal.shown is some(Refusal { tooth, obstacle }) {
-      <b role="alert">"{subject(tooth)} can go no further. {describe_obstacle(tooth, obstacle)}"</b>
+      <b role="alert">"{subject(tooth)} can go no further. {describe_obstacle(obstacle)}"</b>
     } else if advice.hint is some(hint) {
       // This comes before the rest, since the player asked for it.
       <b role="alert">{describe_hint(hint)}</b>
@@ -35,12 +36,10 @@ pub view Commentary() {
   </p>
 }
 
-fn name_of(parade: Int, group: Int) -> Text {
-  game.level.town.act_of(parade, group).name_in_sentence()
-}
+fn name_of(id: GroupId) -> Text { game.level.town.act_of(id).name_in_sentence() }
 
 fn subject(tooth: ToothId) -> Text {
-  "The {game.level.town.act_of(tooth.spot.parade, tooth.group).title.lower_ascii()}"
+  "The {game.level.town.act_of(tooth.group_id()).title.lower_ascii()}"
 }
 
 fn describe_drag(drag: Drag) -> Text {
@@ -48,14 +47,14 @@ fn describe_drag(drag: Drag) -> Text {
   outcome = "{subject(tooth)} would arrive on beat {stop.arrival},"
     + " with {tally(stop.plan.pauses.size, preview.show.tangles.size)}."
   obstacle = drag.landing.obstacle else return outcome
-  "{outcome} {describe_obstacle(tooth, obstacle)}"
+  "{outcome} {describe_obstacle(obstacle)}"
 }
 
-fn describe_obstacle(tooth: ToothId, obstacle: Obstacle) -> Text {
+fn describe_obstacle(obstacle: Obstacle) -> Text {
   match obstacle {
     :no_pauses_left => "No pauses are left."
     :no_earlier_pause => "The group has no earlier pause of its own."
-    :held_up_by(ahead) => "The group is held up by {name_of(tooth.spot.parade, ahead)}."
+    :held_up_by(ahead) => "The group is held up by {name_of(ahead)}."
   }
 }
 
@@ -63,9 +62,9 @@ fn describe_trial(trial: Trial) -> Text {
   pause = trial.pause
   behind = delayed_groups(game.show.tracks[pause.parade], trial.show.tracks[pause.parade])
     .filter(group => group != pause.group)
-    .map(group => name_of(pause.parade, group))
+    .map(group => name_of(GroupId { parade: pause.parade, group }))
   victims = if behind.is_empty() { "nobody else" } else { in_words(behind) }
-  "Pausing {name_of(pause.parade, pause.group)} on beat {pause.beat} would hold up {victims}."
+  "Pausing {name_of(pause.group_id())} on beat {pause.beat} would hold up {victims}."
     + " That makes {tally(game.plan.pauses.size + 1, trial.show.tangles.size)}."
 }
 
@@ -80,21 +79,19 @@ fn count_of(count: Int, one: Str, many: Str) -> Text {
 fn describe_hint(hint: Hint) -> Text {
   match hint {
     :give(pause) if advice.lit_tooth is some(tooth) =>
-      "Try pausing {name_of(pause.parade, pause.group)} on beat {pause.beat}:"
+      "Try pausing {name_of(pause.group_id())} on beat {pause.beat}:"
         + " move the lit tooth at {crossing_letter(tooth.crossing)} one stop right."
-    :give(pause) => "Try pausing {name_of(pause.parade, pause.group)} on beat {pause.beat}."
+    :give(pause) => "Try pausing {name_of(pause.group_id())} on beat {pause.beat}."
     :take_back(index) => {
       pause = game.plan.pauses[index]
-      "Try taking back the pause for {name_of(pause.parade, pause.group)} on beat {pause.beat}."
+      "Try taking back the pause for {name_of(pause.group_id())} on beat {pause.beat}."
     }
   }
 }
 
 fn describe_tangle(tangle: Tangle) -> Text {
-  crossing = game.level.town.crossings[tangle.crossing]
-  first = name_of(crossing.first.parade, tangle.first)
-  second = name_of(crossing.second.parade, tangle.second)
-  "At {crossing_letter(tangle.crossing)}, {first} and {second} are tangled."
+  (first, second) = tangle.group_ids(game.level.town)
+  "At {crossing_letter(tangle.crossing)}, {name_of(first)} and {name_of(second)} are tangled."
 }
 
 fn in_words(names: [Text]) -> Text {

@@ -2,7 +2,7 @@
 import browser
 import ../art/cast { crossing_letter, team_of }
 import ../rules/combs { Tooth, ToothId, comb_at, teeth_of }
-import ../rules/parade { Act }
+import ../rules/parade { GroupId }
 import ../rules/streets { Crossing, Spot }
 import ../rules/tangles { Tangle }
 import ../state/advice
@@ -34,14 +34,13 @@ table Fate | classes: Literal | verb: Str {
 
 view Mark(tangle: Tangle, fate: Fate) {
   town = game.level.town
-  crossing = town.crossings[tangle.crossing]
-  first = town.act_of(crossing.first.parade, tangle.first)
-  second = town.act_of(crossing.second.parade, tangle.second)
+  (first, second) = tangle.group_ids(town)
+  names = "{town.act_of(first).title} and {town.act_of(second).title}"
 
   <i
     class="mark {fate.classes}"
     role="img"
-    aria-label="Beat {tangle.beat}: {first.title} and {second.title} {fate.verb}"
+    aria-label="Beat {tangle.beat}: {names} {fate.verb}"
     style.left="{game.timeline.percent_of(tangle.beat)}%"
     style.width="{game.timeline.percent_of(1)}%"
   >
@@ -76,14 +75,15 @@ view Comb(crossing: Int, spot: Spot, is_upper: Bool) {
     }
     <div class="overruns">
       for tooth in previewed if tooth.until > game.timeline.beats() key tooth.group {
-        <Overrun act={game.level.town.act_of(spot.parade, tooth.group)} tooth={tooth}/>
+        <Overrun id={GroupId { parade: spot.parade, group: tooth.group }} tooth={tooth}/>
       }
     </div>
   </div>
 }
 
 // Says where a previewed tooth would go, when that's partly or wholly past the end.
-view Overrun(act: Act, tooth: Tooth) {
+view Overrun(id: GroupId, tooth: Tooth) {
+  act = game.level.town.act_of(id)
   last = tooth.until - 1
 
   <b
@@ -109,12 +109,12 @@ pub fn tooth_under(event: PointerEvent) -> ToothId? {
 }
 
 view MovableTooth(id: ToothId, tooth: Tooth) {
-  act = game.level.town.act_of(id.spot.parade, id.group)
+  act = game.level.town.act_of(id.group_id())
 
   <div
     data-tooth={key_of(id)}
     class="tooth"
-    class.pointed={preview.is_pointed_at(id.spot.parade, id.group)}
+    class.pointed={preview.is_pointed_at(id.group_id())}
     class.past-end={tooth.from > game.timeline.last_beat}
     class.held={dragging.drag?.tooth == id}
     class.lit={advice.lit_tooth == id and dragging.drag is none}

@@ -107,8 +107,7 @@ test "at any zoom, letting go gives just what was previewed, and one Undo takes 
       ":not(.upper)"
     }
 
-    selector =
-      tooth(crossing_letter(id.crossing), level.town.act_of(id.spot.parade, id.group).title, side)
+    selector = tooth(crossing_letter(id.crossing), level.town.act_of(id.group_id()).title, side)
     tempo = Int(level.town.parades[id.spot.parade].tempo)
     for beats in [3 * tempo, -tempo] {
       (tickets, saved) = (tickets_of(tab), tab.stored(:local, "parades"))

@@ -2,7 +2,7 @@
 import ../art/cast { figures_of, team_of }
 import ../art/geometry { Point, faces_left, head_at_time, path_along, point_along }
 import ../rules/moves { Stance, stance_of }
-import ../rules/parade { Act, Cell }
+import ../rules/parade { Act, Cell, GroupId }
 import ../state/advice
 import ../state/clock
 import ../state/controls
@@ -11,52 +11,54 @@ import ../state/preview
 
 // The carpets are a layer of their own, so that both groups of a tangle can be seen.
 pub view Carpets() {
-  for number, parade in game.level.town.parades key number {
-    for index, group in parade.groups key index {
-      if preview.is_pointed_at(number, index) or advice.suggests_pausing(number, index) {
-        <path class="halo" d={outline(parade.route, group.act, drawn_head(number, index))}/>
+  town = game.level.town
+
+  for number, parade in town.parades key number {
+    for id in town.groups_of(number) key id {
+      if preview.is_pointed_at(id) or advice.suggests_pausing(id) {
+        <path class="halo" d={outline(parade.route, town.act_of(id), drawn_head(id))}/>
       }
       <path
-        class="carpet team-{team_of(number).name}"
-        d={outline(parade.route, group.act, drawn_head(number, index))}
+        class="carpet team-{team_of(id.parade).name}"
+        d={outline(parade.route, town.act_of(id), drawn_head(id))}
       />
     }
   }
 }
 
 pub view Marchers() {
-  for number, parade in game.level.town.parades key number {
-    for index, group in parade.groups key index {
-      <Marcher number={number} index={index} route={parade.route} act={group.act}/>
+  town = game.level.town
+
+  for number, parade in town.parades key number {
+    for id in town.groups_of(number) key id {
+      <Marcher id={id} route={parade.route} act={town.act_of(id)}/>
     }
   }
 }
 
-fn drawn_head(parade: Int, group: Int) -> F64 {
-  head_at_time(game.show.tracks[parade][group], clock.drawn_time)
-}
+fn drawn_head(id: GroupId) -> F64 { head_at_time(game.show.track_of(id), clock.drawn_time) }
 
 fn outline(route: [Cell], act: Act, head: F64) -> Text {
   path_along(route, head - F64(act.length - 1), head)
 }
 
-view Marcher(number: Int, index: Int, route: [Cell], act: Act) {
-  live head = drawn_head(number, index)
+view Marcher(id: GroupId, route: [Cell], act: Act) {
+  live head = drawn_head(id)
   live stance = stance_of(
-    game.level.town.parades[number],
-    game.show.tracks[number][index],
-    game.plan.pauses.filter(it => it.parade == number and it.group == index),
+    game.level.town.parades[id.parade],
+    game.show.track_of(id),
+    game.plan.pauses.filter(it => it.group_id() == id),
     clock.beat,
   )
 
   <g
-    class="marcher team-{team_of(number).name}"
+    class="marcher team-{team_of(id.parade).name}"
     data-act={act.name}
     role="presentation"
-    on.pointerenter={preview.enter(event, number, index)}
-    on.pointermove={preview.move(event, number, index)}
+    on.pointerenter={preview.enter(event, id)}
+    on.pointermove={preview.move(event, id)}
     on.pointerleave={preview.leave(event)}
-    on.click={controls.mark_time(number, index)}
+    on.click={controls.mark_time(id)}
   >
     <Figures route={route} act={act} head={@head}/>
     if @stance != :marching {

@@ -50,7 +50,7 @@ pub view PauseList() {
 }
 
 view Ticket(index: Int, pause: Pause) {
-  act = game.level.town.act_of(pause.parade, pause.group)
+  act = game.level.town.act_of(pause.group_id())
   name = "{act.title}, beat {pause.beat}"
 
   <li

@@ -1,6 +1,6 @@
 // Each parade's tempo, and a button for each of its groups, from the front.
 import ../art/cast { team_of }
-import ../rules/parade { Parade }
+import ../rules/parade { GroupId, Parade }
 import ../state/advice
 import ../state/clock
 import ../state/controls
@@ -20,27 +20,31 @@ pub view Roster() {
         <Metronome parade={parade}/>
       </div>
       <div class="groups">
-        for index, group in parade.groups key index {
-          <button
-            class="plain"
-            aria-label="Pause {group.act.name_in_sentence()}"
-            class.pointed={preview.is_pointed_at(number, index)}
-            class.hinted={advice.suggests_pausing(number, index)}
-            on.pointerenter={preview.enter(event, number, index)}
-            on.pointermove={preview.move(event, number, index)}
-            on.pointerleave={preview.leave(event)}
-            on.focus={preview.note_focus((number, index))}
-            on.blur={preview.note_focus(none)}
-            on.keyup={preview.release_key(event)}
-            on.click={controls.mark_time(number, index)}
-          >
-            <Portrait act={group.act}/>
-            <span>{group.act.title}</span>
-          </button>
-        }
+        for id in game.level.town.groups_of(number) key id { <GroupButton id={id}/> }
       </div>
     </div>
   }
+}
+
+view GroupButton(id: GroupId) {
+  act = game.level.town.act_of(id)
+
+  <button
+    class="plain"
+    aria-label="Pause {act.name_in_sentence()}"
+    class.pointed={preview.is_pointed_at(id)}
+    class.hinted={advice.suggests_pausing(id)}
+    on.pointerenter={preview.enter(event, id)}
+    on.pointermove={preview.move(event, id)}
+    on.pointerleave={preview.leave(event)}
+    on.focus={preview.note_focus(id)}
+    on.blur={preview.note_focus(none)}
+    on.keyup={preview.release_key(event)}
+    on.click={controls.mark_time(id)}
+  >
+    <Portrait act={act}/>
+    <span>{act.title}</span>
+  </button>
 }
 
 // The large dot lights up on the beats that the parade steps on.

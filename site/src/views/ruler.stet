@@ -35,7 +35,7 @@ view Flags() {
   banners = spread_out(feet, viewport.pan.track)
 
   for index, pause in pauses key pause {
-    act = game.level.town.act_of(pause.parade, pause.group)
+    act = game.level.town.act_of(pause.group_id())
     <i
       class="flag team-{team_of(pause.parade).name}"
       style.left="{game.timeline.left_of(pause.beat)}%"
