@@ -3,7 +3,7 @@ import ../rules/parade { GroupId, Pause }
 import ../rules/show { Show }
 import ../rules/tangles { missing_from }
 import ./controls
-import ./dragging
+import ./dragging { Drag }
 import ./game
 import ./refusal
 
@@ -14,32 +14,36 @@ var tabbed_to: GroupId? = none
 // A click gives a group the focus too, so the focus counts only where Tab put it.
 live pointed = if @focused is not none and @focused == @tabbed_to { @focused } else { @hovered }
 
-pub data Trial { pause: Pause, show: Show }
+// Letting go of a tooth that's being dragged, or giving the pause that a click on a group would.
+pub type Change = drag(Drag) | pause(Pause)
 
-// There's nothing to try once the puzzle is clear, or the pauses have run out.
-pub live trial = if game.stars == 0 and game.plan.spare() > 0 { try_pointed() } else { none }
-
-// The show that letting go of the tooth would give.
-live dragged_show =
-  dragging.drag.map(it => Show(game.level.town, it.landing.stop.plan.pauses, game.plan.allowance))
-
-// The show that's previewed, or else the present one.
-pub live show = if @dragged_show is some(dragged) {
-  dragged
-} else if @trial is some(trial) {
-  trial.show
+// What's previewed. A group isn't, once the puzzle is clear or the pauses have run out.
+pub live change: Change? = if dragging.drag is some(drag) {
+  some(:drag(drag))
+} else if game.stars == 0 and game.plan.spare() > 0 and @pointed is some(id) {
+  controls.pause_for(id).map(it => Change.pause(it))
 } else {
+  none
+}
+
+pub live dragged_tooth = if @change is some(:drag(drag)) { some(drag.tooth) } else { none }
+
+// The pauses and the show after that change, or the present ones if there's none.
+pub live pauses = match @change {
+  some(:drag(drag)) => drag.landing.stop.plan.pauses
+  some(:pause(pause)) => game.plan.pauses + [pause]
+  none => game.plan.pauses
+}
+
+pub live show = if @change is none {
   game.show
+} else {
+  Show(game.level.town, @pauses, game.plan.allowance)
 }
 
 // The tangles that the preview would clear, and those that it would cause.
 pub live going = missing_from(@show.tangles, game.show.tangles)
 pub live coming = missing_from(game.show.tangles, @show.tangles)
-
-fn try_pointed() -> Trial? {
-  pause = try controls.pause_for(try @pointed)
-  Trial { pause, show: Show(game.level.town, game.plan.pauses + [pause], game.plan.allowance) }
-}
 
 pub fn is_pointed_at(id: GroupId) -> Bool { @pointed == id }
 

@@ -103,8 +103,8 @@ fn pauses_of(tab: BrowserTab, members: [Member]) -> List<Pause> {
 // Checks the words against the plain board, and gives the ticket and the verdict that they promise.
 fn expect_preview(tab: BrowserTab, level: Level, wanted: Member?) -> (Text, Text)? {
   (parades, words) = (level.town.parades, commentary_of(tab))
-  pauses = pauses_of(tab, members_of(level))
-  boards = play_out(parades, pauses, last_beat_of(tab))
+  given = pauses_of(tab, members_of(level))
+  boards = play_out(parades, given, last_beat_of(tab))
   step = if wanted is some(it) {
     step_after(beat_of(tab), boards, it.parade, it.group)
   } else {
@@ -112,17 +112,17 @@ fn expect_preview(tab: BrowserTab, level: Level, wanted: Member?) -> (Text, Text
   }
 
   expect tab.texts(css("button.pointed")).first() == wanted.map(it => Text(it.act.title))
-  if step is none or pauses.size == level.par + 2 or clashes_in(boards).is_empty() {
+  if step is none or given.size == level.par + 2 or clashes_in(boards).is_empty() {
     expect not words.starts_with("Pausing")
     return none
   }
 
   (member, beat) = (try wanted, try step)
   pause = Pause { parade: member.parade, group: member.group, beat }
-  left = clashes_in(play_out(parades, pauses + [pause], last_beat_of(tab) + 20)).size
+  left = clashes_in(play_out(parades, given + [pause], last_beat_of(tab) + 20)).size
   tangles = if left == 0 { "no tangles" } else { left.with_noun("tangle", "tangles") }
   expect words.starts_with("Pausing {member.act.name_in_sentence()} on beat {beat} would")
-  expect words.ends_with("makes {(pauses.size + 1).with_noun("pause", "pauses")} and {tangles}.")
+  expect words.ends_with("makes {(given.size + 1).with_noun("pause", "pauses")} and {tangles}.")
   ("{member.act.title}, beat {beat}", if left == 0 { "All clear!" } else { tangles })
 }
 

@@ -3,29 +3,29 @@ import ../art/cast { crossing_letter }
 import ../rules/combs { ToothId }
 import ../rules/hints { Hint }
 import ../rules/moves { delayed_groups }
-import ../rules/parade { GroupId }
+import ../rules/parade { GroupId, Pause }
 import ../rules/stops { Obstacle }
 import ../rules/tangles { Tangle }
 import ../state/advice
 import ../state/clock
 import ../state/dragging { Drag }
 import ../state/game
-import ../state/preview { Trial }
+import ../state/preview
 import ../state/refusal { Refusal }
 
 pub view Commentary() {
   live tangles = game.show.tangles.filter(it => it.beat == clock.beat)
 
   <p class="commentary">
-    if dragging.drag is some(drag) {
+    if preview.change is some(:drag(drag)) {
       {describe_drag(drag)}
     } else if refusal.shown is some(Refusal { tooth, obstacle }) {
       <b role="alert">"{subject(tooth)} can go no further. {describe_obstacle(obstacle)}"</b>
     } else if advice.hint is some(hint) {
       // This comes before the rest, since the player asked for it.
       <b role="alert">{describe_hint(hint)}</b>
-    } else if preview.trial is some(trial) {
-      {describe_trial(trial)}
+    } else if preview.change is some(:pause(pause)) {
+      {describe_pause(pause)}
     } else if not @tangles.is_empty() and not clock.is_playing {
       {@tangles.map(describe_tangle).join(" ")}
     } else if game.stars > 0 {
@@ -43,9 +43,8 @@ fn subject(tooth: ToothId) -> Text {
 }
 
 fn describe_drag(drag: Drag) -> Text {
-  (tooth, stop) = (drag.tooth, drag.landing.stop)
-  outcome = "{subject(tooth)} would arrive on beat {stop.arrival},"
-    + " with {tally(stop.plan.pauses.size, preview.show.tangles.size)}."
+  outcome = "{subject(drag.tooth)} would arrive on beat {drag.landing.stop.arrival},"
+    + " with {previewed_counts()}."
   obstacle = drag.landing.obstacle else return outcome
   "{outcome} {describe_obstacle(obstacle)}"
 }
@@ -58,17 +57,17 @@ fn describe_obstacle(obstacle: Obstacle) -> Text {
   }
 }
 
-fn describe_trial(trial: Trial) -> Text {
-  pause = trial.pause
-  behind = delayed_groups(game.show.tracks[pause.parade], trial.show.tracks[pause.parade])
+fn describe_pause(pause: Pause) -> Text {
+  behind = delayed_groups(game.show.tracks[pause.parade], preview.show.tracks[pause.parade])
     .filter(group => group != pause.group)
     .map(group => name_of(GroupId { parade: pause.parade, group }))
   victims = if behind.is_empty() { "nobody else" } else { in_words(behind) }
   "Pausing {name_of(pause.group_id())} on beat {pause.beat} would hold up {victims}."
-    + " That makes {tally(game.plan.pauses.size + 1, trial.show.tangles.size)}."
+    + " That makes {previewed_counts()}."
 }
 
-fn tally(pauses: Int, tangles: Int) -> Text {
+fn previewed_counts() -> Text {
+  (pauses, tangles) = (preview.pauses.size, preview.show.tangles.size)
   "{count_of(pauses, "pause", "pauses")} and {count_of(tangles, "tangle", "tangles")}"
 }
 

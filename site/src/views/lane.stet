@@ -7,7 +7,6 @@ import ../rules/streets { Crossing, Spot }
 import ../rules/tangles { Tangle }
 import ../state/advice
 import ../state/commands
-import ../state/dragging
 import ../state/game
 import ../state/preview
 import ./portrait { Portrait }
@@ -48,10 +47,12 @@ view Mark(tangle: Tangle, fate: Fate) {
   </i>
 }
 
+// A drag carries its tooth, so the teeth are drawn where letting go would leave them. Pointing at a
+// group only outlines those places, or a pointer that's passing by would seem to give a pause.
 view Comb(crossing: Int, spot: Spot, is_upper: Bool) {
   present = comb_at(game.level.town, game.show, spot)
   previewed = comb_at(game.level.town, preview.show, spot)
-  teeth = if dragging.drag is none { present } else { previewed }
+  teeth = if preview.dragged_tooth is none { present } else { previewed }
   from = teeth[0].from
   until = teeth[teeth.size - 1].until
 
@@ -64,7 +65,7 @@ view Comb(crossing: Int, spot: Spot, is_upper: Bool) {
     for tooth in teeth key tooth.group {
       <MovableTooth id={ToothId { crossing, spot, group: tooth.group }} tooth={tooth}/>
     }
-    // An outline shows where a tooth would go. In a drag, the tooth itself goes there too.
+    // An outline shows where a tooth would go, in either kind of preview.
     for ghost in previewed if ghost != present[ghost.group] key ghost.group {
       if ghost.from > game.timeline.last_beat { continue }
       <div
@@ -116,8 +117,8 @@ view MovableTooth(id: ToothId, tooth: Tooth) {
     class="tooth"
     class.pointed={preview.is_pointed_at(id.group_id())}
     class.past-end={tooth.from > game.timeline.last_beat}
-    class.held={dragging.drag?.tooth == id}
-    class.lit={advice.lit_tooth == id and dragging.drag is none}
+    class.held={preview.dragged_tooth == id}
+    class.lit={advice.lit_tooth == id and preview.dragged_tooth is none}
     role="slider"
     tabindex="0"
     aria-label="{act.title}, from beat {tooth.from} to {tooth.until - 1}"

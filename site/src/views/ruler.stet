@@ -1,7 +1,7 @@
 // The beats' numbers, and a flag for each pause.
 import ../art/cast { team_of }
-import ../state/dragging
 import ../state/game
+import ../state/preview
 import ../state/viewport
 import ./portrait { Portrait }
 
@@ -29,8 +29,10 @@ pub view Ruler() {
 
 // A flag's foot is on its beat. Its banner has the group's portrait, and moves aside for others.
 view Flags() {
-  plan = if dragging.drag is some(drag) { drag.landing.stop.plan } else { game.plan }
-  pauses = plan.pauses.sorted_by(it => it.beat)
+  // The flags go with the teeth as they're drawn, which only a drag moves. A flag has no outline,
+  // so one for a group that's only pointed at would look like a pause that had been given.
+  drawn = if preview.dragged_tooth is none { game.plan.pauses } else { preview.pauses }
+  pauses = drawn.sorted_by(it => it.beat)
   feet = pauses.map(it => game.timeline.middle_of(it.beat, viewport.pan.track))
   banners = spread_out(feet, viewport.pan.track)
 

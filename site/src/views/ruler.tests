@@ -24,6 +24,13 @@ test "a drag shows the flags that there would be" {
   expect spans_of(tab, ".flag") == [(8, 8), (10, 10)]
 }
 
+test "pointing at a group adds no flag, and moves no tooth" {
+  tab = open_tab("/")
+  tab.hover("Pause the cake")
+  expect spans_of(tab, ".ghost-tooth") == [(10, 11)]
+  expect spans_of(tab, tooth("A", "Cake")) == [(8, 9)] and spans_of(tab, ".flag").is_empty()
+}
+
 test "a drag keeps the banners of pauses past the end on the ruler" {
   tab = open_tab("/")
   choose_puzzle(tab, 10)

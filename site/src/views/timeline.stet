@@ -4,6 +4,7 @@ import ../art/cast { crossing_letter }
 import ../state/clock
 import ../state/dragging
 import ../state/game
+import ../state/preview
 import ../state/viewport
 import ./lane { Lane, tooth_under }
 import ./ruler { Ruler }
@@ -44,7 +45,7 @@ fn watch_width(frame: HTMLElement) {
 view Track() {
   <div
     class="track"
-    class.dragging={dragging.drag is not none}
+    class.dragging={preview.dragged_tooth is not none}
     style.width="{viewport.zoom.percent}%"
     style.min-width="{viewport.least_width}px"
     on.pointerdown={dragging.press(event, tooth_under(event))}
