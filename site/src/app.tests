@@ -1,5 +1,5 @@
-import test_tabs { css, open_blank_tab, open_tab }
-import ./helpers { choose_puzzle, open_phone, tickets_of }
+import test_tabs { css, open_tab }
+import ./helpers { beat_width_of, choose_puzzle, open_phone, tickets_of }
 
 with test_tabs
 
@@ -12,19 +12,16 @@ test "turning the sound off is remembered" {
 }
 
 test "the fullest puzzles fit a phone, and a finger can scrub and pause" {
-  tab = open_blank_tab()
-  tab.add_touch_screen()
-  tab.resize(360, 740)
-  tab.visit("/")
+  tab = open_phone(360, 740)
   for number in [6, 10, 12] {
     choose_puzzle(tab, number)
     expect not tab.overflows_horizontally(css("html"))
   }
 
   choose_puzzle(tab, 1)
-  width = tab.bounding_box(css(".track")).width
-  tab.finger_down(css(".track"), width * 0.5 / 16.0, 50.0)
-  tab.finger_move(css(".track"), width * 6.5 / 16.0, 50.0)
+  width = beat_width_of(tab)
+  tab.finger_down(css(".track"), 0.5 * width, 50.0)
+  tab.finger_move(css(".track"), 6.5 * width, 50.0)
   tab.finger_up()
   tab.tap("Pause the whale")
   expect tickets_of(tab) == ["Whale, beat 8"]

@@ -1,4 +1,4 @@
-// Ways for the page's tests to read it.
+// Ways for the page's tests to drive it and read it.
 import test_tabs { BrowserTab, css, open_blank_tab, wait }
 import ./rules/board { Piece, play_out }
 import ./rules/level { Level }
@@ -38,10 +38,14 @@ pub fn verdict_of(tab: BrowserTab) -> Text { tab.texts(css(".verdict h2")).join(
 
 pub fn tickets_of(tab: BrowserTab) -> List<Text> { tab.texts(css(".ticket .name")) }
 
+// A click leaves the mouse where it is, and if that's over a group, the group is previewed. This
+// moves it to the page's title, where there's nothing to preview.
+pub fn point_away(tab: BrowserTab) { tab.hover(css("h1")) }
+
 pub fn choose_puzzle(tab: BrowserTab, number: Int) {
   tab.click("Choose a puzzle")
   tab.click(css(".puzzle:nth-child({number})"))
-  tab.hover(css("h1"))  // Or the mouse might be left pointing at a group.
+  point_away(tab)
 }
 
 pub fn commentary_of(tab: BrowserTab) -> Text { tab.texts(css(".commentary")).join("") }
@@ -63,7 +67,7 @@ pub fn scatter_pauses(tab: BrowserTab, level: Level) -> List<Pause> {
     pauses.push(Pause { parade, group, beat: beat else panic("no steps left") })
   }
 
-  tab.hover(css("h1"))
+  point_away(tab)
   pauses
 }
 
@@ -84,8 +88,7 @@ pub fn beat_width_of(tab: BrowserTab) -> F64 {
 // The first and last beats that each match is drawn over, as the browser has laid it out.
 pub fn spans_of(tab: BrowserTab, selector: Str) -> List<(Int, Int)> {
   if tab.count(css(selector)) == 0 { return [] }
-  track = tab.bounding_box(css(".track"))
-  beat_width = track.width / F64(last_beat_of(tab) + 1)
+  (track, beat_width) = (tab.bounding_box(css(".track")), beat_width_of(tab))
   tab.bounding_boxes(css(selector)).map(
     box => (
       beat_at(box.x - track.x, beat_width),
@@ -152,3 +155,32 @@ pub fn is_in_view(tab: BrowserTab, selector: Str) -> Bool {
   (frame, box) = (tab.bounding_box(css("#timeline-frame")), tab.bounding_box(css(selector)))
   frame.x <= box.x and box.x + box.width <= frame.x + frame.width
 }
+
+// Saves progress as another tab, or an earlier visit, would have. This and `record` spell the JSON
+// out, and don't use the game's types, so that tests fail if what players have saved won't open.
+pub fn store_progress(
+  tab: BrowserTab,
+  records: [Text],
+  open_puzzle: Str? = none,
+  is_heard: Bool = true,
+) {
+  var fields = List<Text>()
+  if open_puzzle is some(name) { fields.push("\"open_puzzle\":\"{name}\"") }
+  fields.push("\"records\":\{{records.join(",")}}")
+  tab.store(:local, "parades", "\{{fields.join(",")}}", is_heard: is_heard)
+}
+
+// What's saved for one puzzle. A field that isn't given is left out.
+pub fn record(puzzle: Str, stars: Int? = none, pauses: [Pause] = []) -> Text {
+  var fields = List<Text>()
+  if stars is some(count) { fields.push("\"stars\":{count}") }
+  if not pauses.is_empty() {
+    texts = pauses.map(it => "\{\"parade\":{it.parade},\"group\":{it.group},\"beat\":{it.beat}}")
+    fields.push("\"pauses\":[{texts.join(",")}]")
+  }
+
+  "\"{puzzle}\":\{{fields.join(",")}}"
+}
+
+expect record("Opening Day", stars: 3, pauses: [Pause { parade: 1, group: 0, beat: 2 }])
+  == `"Opening Day":{"stars":3,"pauses":[{"parade":1,"group":0,"beat":2}]}`

@@ -1,8 +1,10 @@
 import random
 import test_tabs { BrowserTab, css, open_tab, role, wait }
 import ../helpers {
-  beat_of, choose_puzzle, drag_tooth, last_beat_of, scrub, span_of, tickets_of, tooth, verdict_of,
+  beat_of, choose_puzzle, drag_tooth, last_beat_of, record, scrub, span_of, store_progress,
+  tickets_of, tooth, verdict_of,
 }
+import ../rules/samples { pause }
 
 with test_tabs
 
@@ -135,11 +137,7 @@ test "the show plays after just those changes that clear the last tangle, whatev
 
 test "when the timeline shrinks to the playhead or past it, the playhead stops at the end" {
   tab = open_tab("/")
-  tab.store(
-    :local,
-    "parades",
-    `{"records":{"Opening Day":{"pauses":[{"parade":0,"group":0,"beat":17}]}}}`,
-  )
+  store_progress(tab, [record("Opening Day", pauses: [pause(0, 0, 17)])])
   (start, plays) = each((17, false), (16, true), (15, true), (14, true))
   scrub(tab, start)
   if plays { tab.click("Play") }

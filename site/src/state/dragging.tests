@@ -1,8 +1,9 @@
 import test_tabs { css, open_tab, role, wait }
 import ../helpers {
   beat_of, beat_width_of, choose_puzzle, commentary_of, drag_tooth, hold_tooth, labels_of, pull_to,
-  scrub, span_of, spans_of, tangled_beats, tickets_of, tooth, verdict_of,
+  record, scrub, span_of, spans_of, store_progress, tangled_beats, tickets_of, tooth, verdict_of,
 }
+import ../rules/samples { pause }
 
 with test_tabs
 
@@ -154,12 +155,12 @@ test "a drag that's interrupted changes nothing, however the pointer goes on" {
   pull_to(tab, 10)
 
   interruption = Interruption.all[each(0..Interruption.all.size)]
-  whale = `{"records":{"Opening Day":{"pauses":[{"parade":1,"group":0,"beat":2}]}}}`
+  whale = record("Opening Day", pauses: [pause(1, 0, 2)])
   match interruption {
     :escape => tab.press("escape")
     :undo_and_redo => for key in ["ctrl+z", "ctrl+shift+z"] { tab.press(key) }
-    :other_tab => tab.store(:local, "parades", whale)
-    :frozen_tab => tab.store(:local, "parades", whale, is_heard: false)
+    :other_tab => store_progress(tab, [whale])
+    :frozen_tab => store_progress(tab, [whale], is_heard: false)
     :other_puzzle => for name in ["Market Day", "Opening Day"] {
       tab.press_in("Choose a puzzle", "enter")
       tab.press_in("{name}, 0 of 3 stars", "enter")

@@ -1,8 +1,10 @@
 import random
 import test_tabs { css, open_tab, wait }
 import ../helpers {
-  beat_of, labels_of, choose_puzzle, last_beat_of, spans_of, tickets_of, verdict_of,
+  beat_of, choose_puzzle, labels_of, last_beat_of, record, spans_of, store_progress, tickets_of,
+  verdict_of,
 }
+import ../rules/samples { pause }
 
 with test_tabs
 
@@ -83,8 +85,9 @@ test "Undo in one tab doesn't erase an answer that was found in another" {
 test "another tab's work on another puzzle leaves Undo alone" {
   tab = open_tab("/")
   tab.click("Pause the ducks")
-  text = tab.stored(:local, "parades") else panic("nothing was saved")
-  tab.store(:local, "parades", text.replace(`"records":{`, `"records":{"Clockwork":{"stars":2},`))
+  ducks = record("Opening Day", pauses: [pause(0, 2, 1)])
+  expect tab.stored(:local, "parades") is not none
+  store_progress(tab, [record("Clockwork", stars: 2), ducks])
   tab.click("Undo")
   tab.click("Choose a puzzle")
   expect tickets_of(tab).is_empty() and tab.is_visible("2 of 36 stars")
@@ -93,8 +96,8 @@ test "another tab's work on another puzzle leaves Undo alone" {
 test "a tab that was frozen shows the pauses that it missed, and doesn't save over them" {
   tab = open_tab("/")
   for button in ["Pause the ducks", "Pause the whale", "Undo"] { tab.click(button) }
-  cake = `{"records":{"Opening Day":{"stars":3,"pauses":[{"parade":1,"group":1,"beat":2}]}}}`
-  tab.store(:local, "parades", cake, is_heard: false)
+  cake = record("Opening Day", stars: 3, pauses: [pause(1, 1, 2)])
+  store_progress(tab, [cake], is_heard: false)
   tab.click(
     each(
       "Pause the whale",
@@ -112,8 +115,7 @@ test "a tab that was frozen shows the pauses that it missed, and doesn't save ov
 
 test "a tab that was frozen opens a puzzle as another tab left it" {
   tab = open_tab("/")
-  rocket = `{"records":{"Market Day":{"pauses":[{"parade":1,"group":0,"beat":2}]}}}`
-  tab.store(:local, "parades", rocket, is_heard: false)
+  store_progress(tab, [record("Market Day", pauses: [pause(1, 0, 2)])], is_heard: false)
   choose_puzzle(tab, 2)
   expect tickets_of(tab) == ["Rocket, beat 2"]
 }
@@ -166,8 +168,7 @@ test "a pause that's moved to the very end of the timeline is saved there" {
 
 test "stars and pauses that were saved when the timeline was longer are all kept" {
   tab = open_tab("/")
-  pauses = `[{"parade":1,"group":1,"beat":8},{"parade":0,"group":2,"beat":17}]`
-  tab.store(:local, "parades", `{"records":{"Opening Day":{"stars":3,"pauses":` + pauses + "}}}")
+  store_progress(tab, [record("Opening Day", stars: 3, pauses: [pause(1, 1, 8), pause(0, 2, 17)])])
   tab.reload()
   expect tickets_of(tab) == ["Cake, beat 8", "Ducks, beat 17"] and verdict_of(tab) == "All clear!"
   expect spans_of(tab, ".flag") == [(8, 8), (17, 17)] and last_beat_of(tab) == 17
@@ -179,12 +180,8 @@ test "stars and pauses that were saved when the timeline was longer are all kept
 
 test "damaged progress doesn't stop the page" {
   tab = open_tab("/")
-  pauses = `[{"parade":7,"group":0,"beat":2},{"parade":1,"group":1,"beat":2}]`
-  tab.store(
-    :local,
-    "parades",
-    `{"open_puzzle":"Gone","records":{"Opening Day":{"pauses":` + pauses + "}}}",
-  )
+  damaged = record("Opening Day", pauses: [pause(7, 0, 2), pause(1, 1, 2)])
+  store_progress(tab, [damaged], open_puzzle: "Gone")
   tab.reload()
   expect tickets_of(tab) == ["Cake, beat 2"]
   tab.store(:local, "parades", "not JSON")

@@ -1,7 +1,8 @@
 import random
 import test_tabs { BrowserTab, css, open_tab, role, wait }
 import ../helpers {
-  beat_of, choose_puzzle, commentary_of, last_beat_of, step_after, tickets_of, verdict_of,
+  beat_of, choose_puzzle, commentary_of, last_beat_of, point_away, step_after, tickets_of,
+  verdict_of,
 }
 import ../rules/board { clashes_in, play_out }
 import ../rules/level { Level }
@@ -92,7 +93,8 @@ fn member_with(tab: BrowserTab, members: [Member], state: Str) -> Member? {
   )
 }
 
-fn pauses_of(tab: BrowserTab, members: [Member]) -> List<Pause> {
+// Reads the pauses back from the page's list of them.
+fn listed_pauses(tab: BrowserTab, members: [Member]) -> List<Pause> {
   tickets_of(tab).map(ticket => {
     (title, beat) = ticket.cut_text(", beat ")
     member = members.first_where(it => it.act.title == title) else panic("no such group")
@@ -103,7 +105,7 @@ fn pauses_of(tab: BrowserTab, members: [Member]) -> List<Pause> {
 // Checks the words against the plain board, and gives the ticket and the verdict that they promise.
 fn expect_preview(tab: BrowserTab, level: Level, wanted: Member?) -> (Text, Text)? {
   (parades, words) = (level.town.parades, commentary_of(tab))
-  given = pauses_of(tab, members_of(level))
+  given = listed_pauses(tab, members_of(level))
   boards = play_out(parades, given, last_beat_of(tab))
   step = if wanted is some(it) {
     step_after(beat_of(tab), boards, it.parade, it.group)
@@ -151,14 +153,15 @@ test "however the mouse and the keys are mixed, the right group is previewed, an
         by_tab = none
       }
       :point_on_map => {
-        board = play_out(level.town.parades, pauses_of(tab, members), beat_of(tab))[beat_of(tab)]
+        board =
+          play_out(level.town.parades, listed_pauses(tab, members), beat_of(tab))[beat_of(tab)]
         cell = board.first_where(
           it => it.parade == member.parade and it.group == member.group
         )?.cell else continue
         tab.point_at(css(".traffic"), F64(40 * cell.x + 14) + wobble, F64(40 * cell.y + 20))
         by_tab = none
       }
-      :point_away => tab.hover(css("h1"))
+      :point_away => point_away(tab)
       :click => {
         if under_mouse is none { continue }
         tickets = tickets_of(tab)

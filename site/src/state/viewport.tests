@@ -6,7 +6,7 @@ import ../helpers {
 
 with test_tabs
 
-test "zoom reaches 24 pixels a beat on any screen, and each puzzle opens whole" {
+test "zoom reaches 32 pixels a beat on any screen, and each puzzle opens whole" {
   set_time_limit(120s)
   tab = open_tab("/")
   tab.resize(each(280, 844, 1800), 900)
@@ -14,7 +14,7 @@ test "zoom reaches 24 pixels a beat on any screen, and each puzzle opens whole" 
     choose_puzzle(tab, number)
     expect is_in_view(tab, ".track") and tab.is_disabled("Zoom out")
     zoom_fully(tab)
-    expect beat_width_of(tab) >= 24.0 and not tab.overflows_horizontally(css("html"))
+    expect beat_width_of(tab) >= 32.0 and not tab.overflows_horizontally(css("html"))
   }
 
   tab.click("Whole timeline")

@@ -1,6 +1,7 @@
 import test_tabs { css, open_tab }
 import ../helpers {
-  choose_puzzle, commentary_of, hold_tooth, labels_of, pull_to, tickets_of, tooth, verdict_of,
+  choose_puzzle, commentary_of, hold_tooth, labels_of, point_away, pull_to, tickets_of, tooth,
+  verdict_of,
 }
 
 with test_tabs
@@ -21,7 +22,7 @@ test "pointing at a group says who it would hold up, and outlines where the teet
     == "Pausing the whale on beat 4 would hold up the cake. That makes 2 pauses and 1 tangle."
   expect tab.count(css(".ghost-tooth")) == 2
 
-  tab.hover(css("h1"))
+  point_away(tab)
   expect tab.count(css(".ghost-tooth, .pointed, .halo")) == 0
 }
 
@@ -53,7 +54,7 @@ test "pointing at a group shows which tangles would go and come" {
   tab.hover("Pause the whale")
   expect labels_of(tab, ".mark")
     == ["Beat 8: Brass band and Cake tangle", "Beat 7: Brass band and Whale would tangle"]
-  tab.hover(css("h1"))
+  point_away(tab)
   expect labels_of(tab, ".mark") == ["Beat 8: Brass band and Cake tangle"]
 }
 
@@ -68,7 +69,7 @@ test "a long preview doesn't move the map in a narrow window" {
   tab.resize(910, 700)
   choose_puzzle(tab, 8)
   for _ in 0..3 { tab.click("Pause the train") }
-  tab.hover(css("h1"))
+  point_away(tab)
   before = tab.bounding_box(css("[data-act=train]"))
   tab.hover("Pause the train")
   expect commentary_of(tab)
@@ -84,7 +85,7 @@ test "in a window of any width, pointing at a group moves nothing that can be cl
   for _ in 0..3 { tab.click("Pause the whale") }
   parts = css(".stage, .transport, .track, .groups")
   for width in [1800, 1241, 1240, 1101, 1100, 901, 900, 681, 680, 521, 520, 360] {
-    tab.hover(css("h1"))
+    point_away(tab)
     tab.resize(width, 1400)
     before = tab.bounding_boxes(parts)
     for (name, words) in [
@@ -125,7 +126,7 @@ test "the reason why a tooth stayed gives way to a preview or a hint, and doesn'
   tab.hover("Pause the whale")
   expect commentary_of(tab)
     == "Pausing the whale on beat 2 would hold up nobody else. That makes 1 pause and 2 tangles."
-  tab.hover(css("h1"))
+  point_away(tab)
   expect commentary_of(tab) == tip
 
   tab.press_in(css(tooth("A", "Ducks")), "shift+left")

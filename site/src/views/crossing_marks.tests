@@ -16,7 +16,6 @@ fn collision_on(cell: Cell) -> Text {
 test "the map marks a parade that runs into its own tail" {
   tab = open_tab("/")
   choose_puzzle(tab, 7)
-  tab.hover(css("h1"))  // Left over a group, the pointer would bring up a preview.
   scrub(tab, 36)
   expect tab.is_visible(css(collision_on(Cell { x: 13, y: 5 })))
   expect commentary_of(tab) == "At A, the castle and the brass band are tangled."
@@ -25,7 +24,6 @@ test "the map marks a parade that runs into its own tail" {
 test "the map marks both of two crossings that are tangled on one beat" {
   tab = open_tab("/")
   choose_puzzle(tab, 12)
-  tab.hover(css("h1"))
   scrub(tab, 19)
   expect tab.is_visible(css(collision_on(Cell { x: 13, y: 3 })))
   expect tab.is_visible(css(collision_on(Cell { x: 13, y: 7 })))

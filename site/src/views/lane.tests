@@ -1,8 +1,8 @@
 import random
 import test_tabs { BrowserTab, css, open_tab }
 import ../helpers {
-  choose_puzzle, commentary_of, hold_tooth, labels_of, lane, last_beat_of, pull_to, scatter_pauses,
-  span_of, spans_of, tangled_beats, tickets_of, tooth, verdict_of, zoom_fully,
+  choose_puzzle, commentary_of, hold_tooth, labels_of, lane, last_beat_of, point_away, pull_to,
+  scatter_pauses, span_of, spans_of, tangled_beats, tickets_of, tooth, verdict_of, zoom_fully,
 }
 import ../rules/board { Piece, clashes_in, play_out }
 import ../rules/combs { teeth_of }
@@ -175,7 +175,7 @@ test "pointing at a group leaves the end alone, and labels a tooth that would ru
   expect last_beat_of(tab) == 61 and span_of(tab, "{lane("C")} .ghost-tooth") == (54, 61)
   expect labels_of(tab, ".overrun") == ["Dragon would be there from beat 54 to 62"]
   tab.click("Pause the dragon")
-  tab.hover(css("h1"))
+  point_away(tab)
   expect last_beat_of(tab) == 62 and span_of(tab, tooth("C", "Dragon")) == (54, 62)
   expect tab.count(css(".overrun")) == 0
 }

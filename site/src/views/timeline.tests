@@ -1,8 +1,8 @@
 import random
 import test_tabs { css, open_tab, role, wait }
 import ../helpers {
-  beat_of, choose_puzzle, commentary_of, drag_tooth, labels_of, lane, last_beat_of, span_of,
-  spans_of, tickets_of, tooth, verdict_of,
+  beat_of, beat_width_of, choose_puzzle, commentary_of, drag_tooth, labels_of, lane, last_beat_of,
+  span_of, spans_of, tickets_of, tooth, verdict_of,
 }
 
 with test_tabs
@@ -37,7 +37,7 @@ test "the marks and the playhead line up with the beats under the pointer" {
 test "each lane has its own crossing's teeth and tangles" {
   tab = open_tab("/")
   choose_puzzle(tab, 4)
-  (a, b) = ("[aria-label='Crossing A']", "[aria-label='Crossing B']")
+  (a, b) = (lane("A"), lane("B"))
   expect labels_of(tab, "{a} .upper > .tooth")[0] == "Ducks, from beat 3 to 4"
   expect labels_of(tab, "{b} .upper > .tooth")[0] == "Ducks, from beat 7 to 8"
   expect labels_of(tab, "{a} .tangle") == ["Beat 17: Brass band and Castle tangle"]
@@ -51,17 +51,17 @@ test "each lane has its own crossing's teeth and tangles" {
 
 test "a drag that the browser cancels lets go of the playhead" {
   tab = open_tab("/")
-  width = tab.bounding_box(css(".track")).width
-  tab.point_at(css(".track"), width * 2.5 / 16.0, 10.0)
+  width = beat_width_of(tab)
+  tab.point_at(css(".track"), 2.5 * width, 10.0)
   tab.pointer_down()
   tab.fire_event(css(".track"), "pointercancel")
-  tab.point_at(css(".track"), width * 9.5 / 16.0, 10.0)
+  tab.point_at(css(".track"), 9.5 * width, 10.0)
   expect beat_of(tab) == 2
 }
 
 test "a second finger doesn't take the playhead from the one that's dragging it" {
   tab = open_tab("/")
-  beat_width = tab.bounding_box(css(".track")).width / 16.0
+  beat_width = beat_width_of(tab)
   tab.finger_down(css(".track"), 1.5 * beat_width, 50.0)
   tab.finger_move(css(".track"), 2.5 * beat_width, 50.0)
   tab.finger_down(css(".track"), 12.5 * beat_width, 50.0, finger: 2)
@@ -74,14 +74,14 @@ test "a second finger doesn't take the playhead from the one that's dragging it"
 test "the playhead follows one finger until that's lifted, whatever the others do" {
   set_time_limit(120s)
   tab = open_tab("/")
-  beat_width = tab.bounding_box(css(".track")).width / 16.0
+  beat_width = beat_width_of(tab)
   var dice = random.new(each(1, 2))
   var down = Set<Int>(), leader: Int? = none, expected = 0
 
   // The leader's beat, until it's known to be a tap or a drag.
   var landed_on: Int? = none
   for _ in 0..40 {
-    (finger, beat) = (1 + dice.below(3), dice.below(16))
+    (finger, beat) = (1 + dice.below(3), dice.below(last_beat_of(tab) + 1))
     x = (F64(beat) + 0.5) * beat_width
     if down.add(finger) {
       tab.finger_down(css(".track"), x, 10.0, finger: finger)
