@@ -1,5 +1,5 @@
 import test_tabs { css, open_tab }
-import ./helpers { beat_width_of, choose_puzzle, open_phone, tickets_of }
+import ./helpers { choose_puzzle, open_phone }
 
 with test_tabs
 
@@ -11,21 +11,12 @@ test "turning the sound off is remembered" {
   expect tab.attribute("Sound", "aria-pressed") == "false"
 }
 
-test "the fullest puzzles fit a phone, and a finger can scrub and pause" {
+test "the fullest puzzles fit a phone" {
   tab = open_phone(360, 740)
   for number in [6, 10, 12] {
     choose_puzzle(tab, number)
     expect not tab.overflows_horizontally(css("html"))
   }
-
-  choose_puzzle(tab, 1)
-  width = beat_width_of(tab)
-  tab.finger_down(css(".track"), 0.5 * width, 50.0)
-  tab.finger_move(css(".track"), 6.5 * width, 50.0)
-  tab.finger_up()
-  tab.tap("Pause the whale")
-  expect tickets_of(tab) == ["Whale, beat 8"]
-  expect tab.count(css(".ghost-tooth")) == 0
 }
 
 test "on a phone that's sideways, the town, Play and the timeline are in sight together" {

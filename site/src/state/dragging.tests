@@ -1,3 +1,4 @@
+// The mouse on the timeline. Fingers are in touch.tests.
 import test_tabs { css, open_tab, role, wait }
 import ../helpers {
   beat_of, beat_width_of, choose_puzzle, commentary_of, drag_tooth, hold_tooth, labels_of, pull_to,
@@ -119,22 +120,6 @@ test "where teeth overlap, each half of the lane picks its own" {
   }
 }
 
-test "a tap on a tooth only moves the playhead, and a lane's empty parts scrub" {
-  tab = open_tab("/")
-  width = beat_width_of(tab)
-  tab.finger_down(css(".lane"), 9.5 * width, 60.0)
-  tab.finger_move(css(".lane"), 9.5 * width + 3.0, 60.0)
-  expect beat_of(tab) == 0
-  tab.finger_up()
-  expect beat_of(tab) == 9
-
-  // This starts under the drum major's tooth, and ends on the cake's.
-  tab.finger_down(css(".lane"), 3.5 * width, 64.0)
-  tab.finger_move(css(".lane"), 8.5 * width, 64.0)
-  tab.finger_up()
-  expect beat_of(tab) == 8 and tab.is_disabled("Undo")
-}
-
 test "a drag stops Play, and leaves the playhead where it is" {
   tab = open_tab("/")
   scrub(tab, 3)
@@ -177,24 +162,6 @@ test "a drag that's interrupted changes nothing, however the pointer goes on" {
   expect labels_of(tab, ".puzzle")[0] == "Opening Day, 0 of 3 stars"
 }
 
-test "a second finger is ignored, and an interrupted touch cancels the drag" {
-  tab = open_tab("/")
-  width = beat_width_of(tab)
-  tab.finger_down(css(".lane"), 12.5 * width, 20.0)
-  tab.finger_move(css(".lane"), 13.5 * width, 20.0)
-  for beat in [1.5, 9.5] {
-    tab.finger_down(css(".lane"), beat * width, 60.0, finger: 2)
-    tab.finger_move(css(".lane"), 11.5 * width, 60.0, finger: 2)
-    tab.finger_up(finger: 2)
-  }
-
-  expect commentary_of(tab) == "The ducks would arrive on beat 13, with 1 pause and 1 tangle."
-  is_interrupted = each(false, true)
-  if is_interrupted { tab.cancel_touch() } else { tab.finger_up() }
-  expect tickets_of(tab).join("") == if is_interrupted { "" } else { "Ducks, beat 12" }
-  expect beat_of(tab) == 0 and tab.count(css(".ghost-tooth")) == 0
-}
-
 test "scrubbing goes on through Escape and a change of pauses, until the button is released" {
   tab = open_tab("/")
   tab.click("Pause the ducks")
@@ -209,4 +176,22 @@ test "scrubbing goes on through Escape and a change of pauses, until the button 
   tab.pointer_up()
   pull_to(tab, 12)
   expect beat_of(tab) == 9
+}
+
+test "a drag that the browser cancels lets go of the playhead" {
+  tab = open_tab("/")
+  width = beat_width_of(tab)
+  tab.point_at(css(".track"), 2.5 * width, 10.0)
+  tab.pointer_down()
+  tab.fire_event(css(".track"), "pointercancel")
+  tab.point_at(css(".track"), 9.5 * width, 10.0)
+  expect beat_of(tab) == 2
+}
+
+test "dragging along the ruler past its right end gives the last beat" {
+  tab = open_tab("/")
+  tab.point_at(css(".ruler"), 3.0, 10.0)
+  tab.pointer_down()
+  tab.point_at(css(".ruler"), tab.bounding_box(css(".ruler")).width + 60.0, 10.0)
+  expect beat_of(tab) == 15
 }

@@ -1,8 +1,8 @@
 import random
 import test_tabs { BrowserTab, css, open_tab, role, wait }
 import ../helpers {
-  beat_of, choose_puzzle, commentary_of, last_beat_of, point_away, step_after, tickets_of,
-  verdict_of,
+  beat_of, choose_puzzle, commentary_of, labels_of, last_beat_of, point_away, step_after,
+  tickets_of, verdict_of,
 }
 import ../rules/board { clashes_in, play_out }
 import ../rules/level { Level }
@@ -10,6 +10,58 @@ import ../rules/levels { levels }
 import ../rules/parade { Act, Pause }
 
 with test_tabs
+
+test "pointing at a group says who it would hold up, and outlines where the teeth would go" {
+  tab = open_tab("/")
+  tab.hover("Pause the whale")
+  expect commentary_of(tab)
+    == "Pausing the whale on beat 2 would hold up nobody else. That makes 1 pause and 2 tangles."
+  expect tab.count(css(".ghost-tooth")) == 1 and tickets_of(tab).is_empty()
+
+  // Beats 6 and 7 of 16 start three eighths of the way along, and take up an eighth.
+  beats_6_and_7 = "[style*='left: 37.5%'][style*='width: 12.5%']"
+  expect tab.count(css(".ghost-tooth{beats_6_and_7}")) == 1
+  tab.click("Pause the whale")
+  expect tab.count(css(".tooth.pointed{beats_6_and_7}")) == 1
+  expect commentary_of(tab)
+    == "Pausing the whale on beat 4 would hold up the cake. That makes 2 pauses and 1 tangle."
+  expect tab.count(css(".ghost-tooth")) == 2
+
+  point_away(tab)
+  expect tab.count(css(".ghost-tooth, .pointed, .halo")) == 0
+}
+
+test "a group that has opened a gap with its own pause isn't held up by the next one ahead" {
+  tab = open_tab("/")
+  choose_puzzle(tab, 5)
+  tab.hover("Pause the castle")
+  expect commentary_of(tab)
+    == "Pausing the castle on beat 1 would hold up the dragon. That makes 1 pause and 6 tangles."
+
+  // The dragon's pause opens a gap ahead of it, and closes the one behind.
+  tab.click("Pause the dragon")
+  tab.type("Beat", "3")
+  tab.hover("Pause the castle")
+  expect commentary_of(tab)
+    == "Pausing the castle on beat 4 would hold up nobody else. That makes 2 pauses and 6 tangles."
+  expect tab.count(css(".ghost-tooth")) == 1
+  tab.click("Pause the castle")
+  expect commentary_of(tab)
+    == "Pausing the castle on beat 5 would hold up the dragon and the elephant. That makes 3 pauses and 6 tangles."
+  expect tab.count(css(".ghost-tooth")) == 3
+}
+
+test "pointing at a group shows which tangles would go and come" {
+  tab = open_tab("/")
+  tab.hover(css("[data-act=cake]"))
+  expect labels_of(tab, ".mark") == ["Beat 8: Brass band and Cake would no longer tangle"]
+  expect verdict_of(tab) == "1 tangle"
+  tab.hover("Pause the whale")
+  expect labels_of(tab, ".mark")
+    == ["Beat 8: Brass band and Cake tangle", "Beat 7: Brass band and Whale would tangle"]
+  point_away(tab)
+  expect labels_of(tab, ".mark") == ["Beat 8: Brass band and Cake tangle"]
+}
 
 fn whale_words(beat: Int) -> Text {
   "Pausing the whale on beat {beat} would hold up nobody else. That makes 1 pause and 2 tangles."

@@ -1,7 +1,7 @@
 import test_tabs { css, open_tab, wait }
 import ../helpers {
-  beat_of, beat_width_of, choose_puzzle, commentary_of, is_in_view, open_phone, scrub, span_of,
-  last_beat_of, spans_of, tangled_beats, tickets_of, tooth, zoom_fully,
+  beat_of, beat_width_of, choose_puzzle, is_in_view, open_phone, scrub, span_of, last_beat_of,
+  spans_of, tooth, zoom_fully,
 }
 
 with test_tabs
@@ -93,29 +93,6 @@ test "a tooth that's moved by key stays in view" {
     tab.press_in(css(tooth("A", "Cake")), "shift+right")
     expect is_in_view(tab, tooth("A", "Cake")) and beat_of(tab) == 0
   }
-}
-
-test "on a phone, a finger zooms in, pans to a tooth and drags it" {
-  tab = open_phone(360, 740)
-  choose_puzzle(tab, 10)
-  for _ in 0..3 { tab.tap("Zoom in") }
-
-  // The thumb is 40 pixels wide, and beat 31.5 is about two fifths of the way along.
-  travel = tab.bounding_box("Pan the timeline").width - 40.0
-  tab.finger_down("Pan the timeline", 20.0, 14.0)
-  tab.finger_move("Pan the timeline", 20.0 + travel * 0.41, 14.0)
-  tab.finger_up()
-  train = tooth("A", "Train")
-  expect is_in_view(tab, train) and beat_of(tab) == 0
-
-  tab.finger_down(css(train), 16.0, 35.0)
-  tab.finger_move(css(".track"), 36.5 * beat_width_of(tab), 70.0)
-  expect spans_of(tab, ".going").map(it => it.0) == [32, 33, 34, 35]
-  expect spans_of(tab, ".coming").map(it => it.0) == [42, 43]
-  expect commentary_of(tab) == "The train would arrive on beat 36, with 1 pause and 8 tangles."
-  tab.finger_up()
-  expect tickets_of(tab) == ["Train, beat 32"]
-  expect tangled_beats(tab) == [21, 22, 23, 42, 43, 56, 66, 67]
 }
 
 test "panning stops at the end of the timeline" {

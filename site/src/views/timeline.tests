@@ -1,8 +1,7 @@
-import random
 import test_tabs { css, open_tab, role, wait }
 import ../helpers {
-  beat_of, beat_width_of, choose_puzzle, commentary_of, drag_tooth, labels_of, lane, last_beat_of,
-  span_of, spans_of, tickets_of, tooth, verdict_of,
+  beat_of, choose_puzzle, commentary_of, drag_tooth, labels_of, lane, last_beat_of, span_of,
+  spans_of, tickets_of, tooth, verdict_of,
 }
 
 with test_tabs
@@ -49,65 +48,6 @@ test "each lane has its own crossing's teeth and tangles" {
   expect verdict_of(tab) == "4 tangles"
 }
 
-test "a drag that the browser cancels lets go of the playhead" {
-  tab = open_tab("/")
-  width = beat_width_of(tab)
-  tab.point_at(css(".track"), 2.5 * width, 10.0)
-  tab.pointer_down()
-  tab.fire_event(css(".track"), "pointercancel")
-  tab.point_at(css(".track"), 9.5 * width, 10.0)
-  expect beat_of(tab) == 2
-}
-
-test "a second finger doesn't take the playhead from the one that's dragging it" {
-  tab = open_tab("/")
-  beat_width = beat_width_of(tab)
-  tab.finger_down(css(".track"), 1.5 * beat_width, 50.0)
-  tab.finger_move(css(".track"), 2.5 * beat_width, 50.0)
-  tab.finger_down(css(".track"), 12.5 * beat_width, 50.0, finger: 2)
-  expect beat_of(tab) == 2
-  tab.finger_up(finger: 2)
-  tab.finger_move(css(".track"), 6.5 * beat_width, 50.0)
-  expect beat_of(tab) == 6
-}
-
-test "the playhead follows one finger until that's lifted, whatever the others do" {
-  set_time_limit(120s)
-  tab = open_tab("/")
-  beat_width = beat_width_of(tab)
-  var dice = random.new(each(1, 2))
-  var down = Set<Int>(), leader: Int? = none, expected = 0
-
-  // The leader's beat, until it's known to be a tap or a drag.
-  var landed_on: Int? = none
-  for _ in 0..40 {
-    (finger, beat) = (1 + dice.below(3), dice.below(last_beat_of(tab) + 1))
-    x = (F64(beat) + 0.5) * beat_width
-    if down.add(finger) {
-      tab.finger_down(css(".track"), x, 10.0, finger: finger)
-      if leader is none {
-        leader = finger
-        landed_on = beat
-      }
-    } else if dice.below(2) == 0 {
-      tab.finger_move(css(".track"), x, 10.0, finger: finger)
-      if leader == finger and landed_on != beat {
-        expected = beat
-        landed_on = none
-      }
-    } else {
-      tab.finger_up(finger: finger)
-      down.swap_remove(finger)
-      if leader == finger {
-        expected = landed_on else expected
-        leader = none
-      }
-    }
-
-    expect beat_of(tab) == expected
-  }
-}
-
 test "with no pauses, each timeline has two empty beats after its last tooth" {
   set_time_limit(120s)
   tab = open_tab("/")
@@ -126,14 +66,6 @@ test "the beats up to the end fill the timeline's width" {
   expect span_of(tab, tooth("C", "Dragon")) == (51, 59)
   expect ["A", "B", "C", "D"].map(it => spans_of(tab, "{lane(it)} .mark").map(span => span.0))
     == [[7, 11], [15, 19], [34, 35], [19, 20]]
-}
-
-test "dragging along the ruler past its right end gives the last beat" {
-  tab = open_tab("/")
-  tab.point_at(css(".ruler"), 3.0, 10.0)
-  tab.pointer_down()
-  tab.point_at(css(".ruler"), tab.bounding_box(css(".ruler")).width + 60.0, 10.0)
-  expect beat_of(tab) == 15
 }
 
 test "the end holds still while the last tooth moves into the empty beats" {
