@@ -1,5 +1,6 @@
 // Suggests one change that brings a plan nearer to three stars.
-import ./combs { arrival_pause, teeth_of }
+import ./arrivals { arrival_pause }
+import ./combs { teeth_of }
 import ./level { Level }
 import ./parade { Pause }
 import ./solver { solve }

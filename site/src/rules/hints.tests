@@ -1,5 +1,5 @@
 import ./levels { levels }
-import ./moves { next_step }
+import ./picking { next_step }
 import ./samples { pause }
 import ./show { Show }
 import ./streets { Spot }

@@ -1,5 +1,6 @@
 // The pauses that a player has given, which never come to more than the puzzle allows.
-import ./parade { Pause }
+import ./parade { Parade, Pause }
+import ./timeline { Direction }
 
 pub type Plan { pub readonly allowance: Size, pub readonly pauses: List<Pause> }
   claim @pauses.size <= @allowance
@@ -52,4 +53,40 @@ pub fn Plan.move(edit self, index: Int, beat: Int) -> ignorable Bool {
   if @pauses.has(moved) { return false }
   @pauses[index] = moved
   true
+}
+
+// Gives the nearest of the parade's beats that a pause can move to, past its group's other pauses.
+pub fn free_beat(
+  parade: Parade,
+  pauses: [Pause],
+  pause: Pause,
+  direction: Direction,
+  last_beat: Int,
+) -> Int? {
+  claim if result is some(beat) {
+    0 < beat <= last_beat and not pauses.has(Pause { ..pause, beat })
+  }
+
+  // The pause stays on its parade's beats, and goes the way that was asked.
+  claim if result is some(beat) {
+    (beat - pause.beat) % parade.tempo == 0
+      and if direction == :later { beat > pause.beat } else { beat < pause.beat }
+  }
+
+  // It goes no further than it must, and is refused only if there's no free beat that way.
+  claim if 0 < pause.beat <= last_beat {
+    every free in 1..=last_beat {
+      if (free - pause.beat) % parade.tempo == 0 and not pauses.has(Pause { ..pause, beat: free }) {
+        match direction {
+          :later => free <= pause.beat or (result is some(beat) and beat <= free)
+          :earlier => free >= pause.beat or (result is some(beat) and beat >= free)
+        }
+      }
+    }
+  }
+
+  stride = if direction == :later { Int(parade.tempo) } else { -Int(parade.tempo) }
+  var beat = pause.beat + stride
+  while pauses.has(Pause { ..pause, beat }) { beat += stride }
+  if 0 < beat <= last_beat { beat } else { none }
 }

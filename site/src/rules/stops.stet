@@ -1,10 +1,11 @@
 // Where a tooth can be moved to, and the pauses that take it there.
-import ./combs { ToothId, arrival_of, is_arrival }
+import ./arrivals { arrival_of, is_arrival }
+import ./combs { ToothId }
 import ./march { head_at }
 import ./march_laws { costs_one_step_at_most, ignores_other_pauses }
-import ./moves { Direction }
 import ./parade { GroupId, Parade, Pause }
 import ./plan { Plan }
+import ./timeline { Direction }
 import ./town { Town }
 
 // A drag is measured in this many parts of a beat.

@@ -45,6 +45,8 @@ fn Timeline.beat_width(self, track: F64) -> F64 { track / F64(@beats()) }
 // The beat that's so many beats along the track, or the nearest if that's off either end.
 pub fn Timeline.beat_at(self, beats: F64) -> Int { beats.floor().to_int_clamped(0, @last_beat) }
 
+pub type Direction = earlier | later
+
 const empty_beats = 2
 
 // Whether anyone is on a crossing, so that a tooth covers the beat.

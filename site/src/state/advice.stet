@@ -1,5 +1,5 @@
 // The hint that the player has asked for.
-import ../rules/combs { tooth_moved_by }
+import ../rules/arrivals { tooth_moved_by }
 import ../rules/hints { Hint, hint_for }
 import ../rules/parade { GroupId }
 import ../rules/plan { Plan }

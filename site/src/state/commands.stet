@@ -1,7 +1,7 @@
 // The keyboard's shortcuts. The help lists them from here, so the two can't disagree.
 import widgets/shortcuts { Command }
 import ../rules/combs { ToothId }
-import ../rules/moves { Direction }
+import ../rules/timeline { Direction }
 import ./advice
 import ./clock
 import ./controls

@@ -1,9 +1,10 @@
 // What the player can do. These are what the buttons, the map and the keys call.
 import widgets/toasts
 import ../rules/combs { ToothId }
-import ../rules/moves { Direction, next_step }
 import ../rules/parade { GroupId, Pause }
+import ../rules/picking { next_step }
 import ../rules/stops { obstacle_past, stops_toward }
+import ../rules/timeline { Direction }
 import ./clock
 import ./dragging
 import ./game

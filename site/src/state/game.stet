@@ -4,12 +4,11 @@ import extra/undo
 import ../rules/combs { Tooth, ToothId, comb_at }
 import ../rules/level { Level, Stars }
 import ../rules/levels { levels }
-import ../rules/moves { Direction, free_beat }
 import ../rules/parade { Pause }
-import ../rules/plan { Plan }
+import ../rules/plan { Plan, free_beat }
 import ../rules/progress { Progress }
 import ../rules/show { Show }
-import ../rules/timeline { Timeline, timeline_end }
+import ../rules/timeline { Direction, Timeline, timeline_end }
 
 live saved = storage.slot("parades", Progress {}, on.outside_change: catch_up())
 

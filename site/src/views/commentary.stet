@@ -2,8 +2,8 @@
 import ../art/cast { crossing_letter }
 import ../rules/combs { ToothId }
 import ../rules/hints { Hint }
-import ../rules/moves { delayed_groups }
 import ../rules/parade { GroupId, Pause }
+import ../rules/picking { delayed_groups }
 import ../rules/stops { Obstacle }
 import ../rules/tangles { Tangle }
 import ../state/advice

@@ -1,8 +1,8 @@
 // The groups on the map. Each stands on a carpet in its parade's color, which shows its squares.
 import ../art/cast { figures_of, team_of }
 import ../art/geometry { Point, faces_left, head_at_time, path_along, point_along }
-import ../rules/moves { Stance, stance_of }
 import ../rules/parade { Act, Cell, GroupId }
+import ../rules/stance { Stance, stance_of }
 import ../state/advice
 import ../state/clock
 import ../state/controls

@@ -2,10 +2,6 @@ import ./level { book }
 import ./march { march }
 import ./samples { pause }
 
-expect next_step([3, 3, 4, 4, 4, 4, 5], 0) == 2
-expect next_step([3, 3, 4, 4, 4, 4, 5], 2) == 6
-expect next_step([3, 3, 4, 4, 4, 4, 5], 6) is none
-
 test "a group is marking time from its last step until the pause is over" {
   parade = book(2, [], [(:cake, 5), (:whale, 4), (:rocket, 1)])
   pauses = [pause(0, 0, 4), pause(0, 0, 6)]
@@ -21,13 +17,4 @@ test "a group is marking time from its last step until the pause is over" {
   expect [1, 2, 6, 7].map(beat => stance_of(parade, tracks[1], [], beat))
     == [Stance.marching, :held_up, :held_up, :marching]
   expect stance_of(parade, tracks[2], [], 4) == :marching
-}
-
-test "a pause moves by whole steps, hops over its group's others, and stays on the timeline" {
-  parade = book(3, [], [(:cake, 5), (:whale, 4)])
-  pauses = [pause(0, 0, 3), pause(0, 0, 6), pause(0, 1, 9)]
-  expect free_beat(parade, pauses, pauses[0], :later, 11) == 9
-  expect free_beat(parade, pauses, pauses[1], :earlier, 11) is none
-  expect free_beat(parade, pauses, pauses[2], :earlier, 11) == 6
-  expect free_beat(parade, pauses, pauses[2], :later, 11) is none
 }
