@@ -23,13 +23,12 @@ pub fn Level.allowance(self) -> Size {
   @par + slack
 }
 
-pub fn Level.stars(self, pauses: Size, tangled_beats: Size) -> Stars {
-  claim (result > 0) == (tangled_beats == 0 and pauses <= @allowance())
-  claim (result == 3) == (tangled_beats == 0 and pauses <= @par)
-  claim (result == 2) == (tangled_beats == 0 and pauses == @par + 1)
-  claim (result == 1) == (tangled_beats == 0 and pauses == @par + 2)
+pub fn Level.stars(self, pauses: Size, tangles: Size) -> Stars {
+  claim (result == 3) == (tangles == 0 and pauses <= @par)
+  claim (result == 2) == (tangles == 0 and pauses == @par + 1)
+  claim (result == 1) == (tangles == 0 and pauses == @par + 2)
 
-  if tangled_beats > 0 { return 0 }
+  if tangles > 0 { return 0 }
   (3 - (pauses - @par)).clamp(0, 3)
 }
 

@@ -58,3 +58,11 @@ pub fn Show.new(town: Town, pauses: [Pause], most_pauses: Size) -> Show {
 }
 
 pub fn Show.track_of(self, id: GroupId) -> [Int] { @tracks[id.parade][id.group] }
+
+// Lists this show's tangles whose crossing is clear on that beat in another. A tangle that only has
+// different groups there is still the same one.
+pub fn Show.tangles_not_in(self, other: Show) -> List<Tangle> {
+  @tangles.filter(
+    tangle => not other.tangles.any(it => it.crossing == tangle.crossing and it.beat == tangle.beat)
+  )
+}

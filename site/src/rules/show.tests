@@ -15,6 +15,13 @@ test "a pause can clear a tangle, and one more can make another" {
   expect Show(crossroads(), [pause(1, 0, 2), pause(1, 0, 4)], 2).tangles == [tangle(6, 1, 0)]
 }
 
+test "one show's tangles can be told from another's" {
+  before = Show(crossroads(), [], 2)
+  after = Show(crossroads(), [pause(0, 0, 1)], 2)
+  expect before.tangles_not_in(after) == [tangle(2, 0, 0)]
+  expect after.tangles_not_in(before).is_empty()
+}
+
 test "a group that pauses on the crossing goes on blocking it" {
   expect Show(crossroads(), [pause(1, 0, 4), pause(1, 0, 6)], 2).tangles.map(it => it.beat)
     == [2, 3, 6]

@@ -107,14 +107,6 @@ pub fn group_on(
   none
 }
 
-// Lists the tangles whose crossing is clear on that beat in `others`. So one that only changes its
-// groups neither goes nor comes.
-pub fn missing_from(others: [Tangle], tangles: [Tangle]) -> List<Tangle> {
-  tangles.filter(
-    tangle => not others.any(it => it.crossing == tangle.crossing and it.beat == tangle.beat)
-  )
-}
-
 // No collision is left out: two groups on the same square of the town are always a tangle.
 pub proof fn every_collision_is_a_tangle(
   town: Town,

@@ -1,7 +1,6 @@
 // What would happen if the player let go of a tooth, or paused the group that's pointed at.
 import ../rules/parade { GroupId, Pause }
 import ../rules/show { Show }
-import ../rules/tangles { missing_from }
 import ./controls
 import ./dragging { Drag }
 import ./game
@@ -42,8 +41,8 @@ pub live show = if @change is none {
 }
 
 // The tangles that the preview would clear, and those that it would cause.
-pub live going = missing_from(@show.tangles, game.show.tangles)
-pub live coming = missing_from(game.show.tangles, @show.tangles)
+pub live going = game.show.tangles_not_in(@show)
+pub live coming = @show.tangles_not_in(game.show)
 
 pub fn is_pointed_at(id: GroupId) -> Bool { @pointed == id }
 
