@@ -95,21 +95,6 @@ body { background: var(--paper); }
   overflow-y: auto;
 }
 
-/* There's always room for the longest preview, so that the map doesn't jump under the pointer. */
-.deck-top {
-  display: flex;
-  align-items: center;
-  gap: 14px;
-  min-height: 2.25rem;
-  margin-bottom: 6px;
-}
-
-.commentary {
-  margin: 0;
-  font-size: 0.92rem;
-  line-height: 1.2;
-}
-
 .hinted {
   outline: 3px solid var(--ring);
   animation: beckon 0.6s 4 alternate;
@@ -117,30 +102,6 @@ body { background: var(--paper); }
 
 @keyframes beckon {
   to { outline-offset: 3px; }
-}
-
-/* A preview can take three lines here. */
-@media (max-width: 1240px) {
-  .deck-top { min-height: 3.375rem; }
-}
-
-/* The words go under the buttons, with room kept so that the timeline doesn't jump. */
-@media (max-width: 680px), (min-width: 901px) and (max-width: 1100px) {
-  .deck-top {
-    flex-direction: column;
-    gap: 4px;
-    margin-bottom: 2px;
-  }
-
-  .commentary {
-    min-height: 2.5em;
-    font-size: 0.82rem;
-    text-align: center;
-  }
-}
-
-@media (max-width: 520px) {
-  .commentary { min-height: 3.7em; }
 }
 
 /* On a narrow or a low screen, the parts go in one column, and the page scrolls. */
@@ -215,25 +176,9 @@ body { background: var(--paper); }
     padding-block: 4px 6px;
   }
 
-  .deck-top {
-    flex-direction: column;
-    gap: 2px;
-    margin-bottom: 0;
-  }
-
-  .commentary {
-    min-height: 2.5em;
-    font-size: 0.78rem;
-    text-align: center;
-  }
-
   .masthead > button,
   .transport button {
     height: 36px;
     min-height: 0;
   }
-}
-
-@media (max-height: 520px) and (min-width: 600px) and (max-width: 799px) {
-  .commentary { min-height: 3.7em; }
 }

@@ -5,7 +5,7 @@ import ./art/scenery { SceneryDrawings }
 import ./state/commands
 import ./state/game
 import ./state/speaker
-import ./views/commentary { Commentary }
+import ./views/commentary { DeckTop }
 import ./views/confetti { Confetti }
 import ./views/help { HelpDialog, Instructions }
 import ./views/masthead { Masthead }
@@ -13,7 +13,6 @@ import ./views/pause_list { PauseList }
 import ./views/roster { Roster }
 import ./views/timeline { Timeline }
 import ./views/town_map { TownMap }
-import ./views/transport { Transport }
 import ./views/verdict { Verdict }
 import ./views/zoom_bar { ZoomBar }
 
@@ -33,7 +32,7 @@ view Page() {
         if game.stars > 0 { <Confetti/> }
       </section>
       <section class="deck panel" aria-label="Timeline">
-        <div class="deck-top"><Transport/><Commentary/></div>
+        <DeckTop/>
         <Timeline/>
         <ZoomBar/>
       </section>

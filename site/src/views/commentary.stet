@@ -12,8 +12,14 @@ import ../state/dragging { Drag }
 import ../state/game
 import ../state/preview
 import ../state/refusal { Refusal }
+import ./transport { Transport }
 
-pub view Commentary() {
+// The words share the top of the timeline's panel with the buttons that move the playhead.
+pub view DeckTop() {
+  <div class="deck-top"><Transport/><Commentary/></div>
+}
+
+view Commentary() {
   live tangles = game.show.tangles.filter(it => it.beat == clock.beat)
 
   <p class="commentary">

@@ -22,7 +22,30 @@ test "a long preview doesn't move the map in a narrow window" {
   expect tab.bounding_box(css("[data-act=train]")) == before
 }
 
-// The widths are the ends of each range in style.css.
+test "each window keeps room for the lines of words that commentary.css lists" {
+  tab = open_tab("/")
+  choose_puzzle(tab, 2)  // Its tip is short, so it doesn't stretch the room.
+  for (width, height, is_under, lines) in [
+    (1241, 800, false, 2.0),
+    (1101, 800, false, 3.0),
+    (901, 800, true, 2.0),
+    (681, 800, false, 3.0),
+    (521, 800, true, 2.0),
+    (520, 800, true, 3.0),
+    (800, 390, true, 2.0),
+    (799, 390, true, 3.0),
+  ] {
+    tab.resize(width, height)
+    (buttons, words) = (tab.bounding_box(css(".transport")), tab.bounding_box(css(".commentary")))
+    expect (words.y >= buttons.y + buttons.height) == is_under
+
+    // A line is from 15 to 18 pixels high, by the size of its type.
+    room = if is_under { words } else { tab.bounding_box(css(".deck-top")) }
+    expect 15.0 * lines <= room.height <= 18.0 * lines
+  }
+}
+
+// The widths are the ends of each range in commentary.css.
 test "in a window of any width, pointing at a group moves nothing that can be clicked" {
   set_time_limit(120s)
   tab = open_tab("/")

@@ -11,6 +11,7 @@ button { touch-action: manipulation; }
 
 /* The slider is drawn as a scroll bar, whose thumb is the part that's in sight. */
 input {
+  --thumb: light-dark(#3d3560, #8f86c4);
   flex: 1;
   min-width: 0;
   height: 28px;
@@ -33,7 +34,7 @@ input::-webkit-slider-thumb {
   height: 16px;
   appearance: none;
   border-radius: 8px;
-  background: var(--clear);
+  background: var(--thumb);
 }
 
 input::-moz-range-thumb {
@@ -41,7 +42,7 @@ input::-moz-range-thumb {
   height: 16px;
   border: 0;
   border-radius: 8px;
-  background: var(--clear);
+  background: var(--thumb);
 }
 
 /* The thumb is a background and a shadow, which high contrast would drop. */
@@ -49,7 +50,7 @@ input::-moz-range-thumb {
   input {
     --edge: CanvasText;
     --input: CanvasText;
-    --clear: Highlight;
+    --thumb: Highlight;
     forced-color-adjust: none;
   }
 }
