@@ -1,7 +1,29 @@
-import test_tabs { css, open_tab }
-import ./helpers { choose_puzzle, open_phone }
+import test_tabs { css, open_tab, role }
+import ./helpers {
+  beat_of, choose_puzzle, commentary_of, hold_tooth, open_phone, pull_to, span_of, tickets_of,
+  tooth, verdict_of,
+}
 
 with test_tabs
+
+test "README.md's way to win Opening Day runs as it's shown" {
+  tab = open_tab("/")
+  expect tab.is_visible("Opening Day") and verdict_of(tab) == "1 tangle"
+  tab.press("t")
+  expect beat_of(tab) == 8
+  expect commentary_of(tab) == "At A, the brass band and the cake are tangled."
+
+  cake = tooth("A", "Cake", side: ".team-gold")
+  expect span_of(tab, cake) == (8, 9)
+  hold_tooth(tab, cake)
+  pull_to(tab, 10)
+  expect commentary_of(tab) == "The cake would arrive on beat 10, with 1 pause and no tangles."
+  tab.pointer_up()
+  expect tickets_of(tab) == ["Cake, beat 8"] and verdict_of(tab) == "All clear!"
+  expect tab.is_visible(role(:img, "3 of 3 stars"))
+  tab.click(css("button", text: "Next"))
+  expect tab.is_visible("Market Day")
+}
 
 test "turning the sound off is remembered" {
   tab = open_tab("/")

@@ -1,4 +1,7 @@
 // What a pointer does on the timeline: it moves the playhead or a tooth, or scrolls the page.
+//
+// This doesn't use extra/gestures, which takes a second finger for a pinch, and ten pixels of a
+// drag for a tap. That's up to three beats on a phone.
 import ../rules/combs { ToothId }
 import ../rules/stops { Landing, drag_by, parts_per_beat }
 import ./clock

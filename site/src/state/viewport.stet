@@ -1,4 +1,7 @@
 // The part of the timeline that's in sight.
+//
+// This doesn't use extra/zoomable, since the timeline zooms only sideways and keeps dragging for
+// the teeth and the playhead, and that package's buttons can't say "Whole timeline".
 import ../rules/panning { Pan }
 import ./game
 

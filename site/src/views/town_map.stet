@@ -1,4 +1,7 @@
 // The town from above, with the parades where they stand on the current beat.
+//
+// It doesn't use extra/zoomable, since the whole town has to be in sight while the timeline is
+// dragged. Where the map is small, the roster has a large button for each group.
 import ../art/cast { team_of }
 import ../art/geometry { arrows_along, center_of, frame, street_along }
 import ../art/plots { lay_out_plots }
