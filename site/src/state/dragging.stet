@@ -53,7 +53,7 @@ pub live drag = if @hold?.gesture is some(:dragging(grip, distance)) {
 pub fn press(event: PointerEvent, pressed: ToothId?) {
   if event.button != 0 or (@hold is some(other) and other.pointer != event.id) { return }
   refusal.dismiss()
-  pressed_at = game.timeline.beats_in(event.x, event.width)
+  pressed_at = beats_along(event)
   if pressed is some(tooth) {
     clock.stop()
     set_gesture(event, :pressing(Grip { tooth, pressed_at, pressed_y: event.y }))
@@ -61,15 +61,15 @@ pub fn press(event: PointerEvent, pressed: ToothId?) {
     touch = Touch { pressed_at, x: event.client_x, y: event.client_y, track_top: track_top(event) }
     set_gesture(event, :undecided(touch))
   } else {
-    scrub_to(event)
+    start_scrubbing(event)
   }
 }
 
 pub fn move(event: PointerEvent) {
   gesture = gesture_of(event) else return
   match gesture {
-    :scrubbing => scrub_to(event)
-    :undecided(touch) => if has_gone_sideways(touch, event) { scrub_to(event) }
+    :scrubbing => seek_to(beats_along(event))
+    :undecided(touch) => if has_gone_sideways(touch, event) { start_scrubbing(event) }
     :pressing(grip) => if is_past_wobble(grip, event) { pull(grip, event) }
     :dragging(grip, _) => pull(grip, event)
   }
@@ -127,9 +127,9 @@ fn set_gesture(event: PointerEvent, gesture: Gesture) {
   @hold = Hold { pointer: event.id, gesture }
 }
 
-fn scrub_to(event: PointerEvent) {
+fn start_scrubbing(event: PointerEvent) {
   set_gesture(event, :scrubbing)
-  seek_to(game.timeline.beats_in(event.x, event.width))
+  seek_to(beats_along(event))
 }
 
 // A browser has chosen whether to scroll by the time that a touch has gone this many pixels.
@@ -186,6 +186,8 @@ fn land(tooth: ToothId, landing: Landing) {
 fn wobble(event: PointerEvent) -> F64 {
   if event.touch { 5.0 } else { 3.0 }
 }
+
+fn beats_along(event: PointerEvent) -> F64 { game.timeline.beats_in(event.x, event.width) }
 
 fn track_top(event: PointerEvent) -> F64 { event.client_y - event.y }
 
